@@ -56,3 +56,9 @@ pub fn balance(word: [u8], left: [u8], right: [u8], sandbar: [u8]) -> Balance {
     left_over: without(brought, needed).sorted(),
   }
 }
+
+// Says whether `part` can be spelled from `letters`, using each of them at most once.
+pub fn can_spell(part: [u8], letters: [u8]) -> Bool {
+  part.size <= letters.size
+    and part.all(letter => part.count(it => it == letter) <= letters.count(it => it == letter))
+}

@@ -22,3 +22,11 @@ test "a sandbar takes one letter, which the streams have to bring" {
   expect describe("pirate", "tea", "rip", sandbar: "i") == ("i", "")
   expect describe("pirate", "tea", "rip", sandbar: "z") == ("z", "")
 }
+
+test "a word can be spelled if nothing remains once the letters are taken" (
+  a: List<u8>,
+  b: List<u8>,
+) {
+  (word, letters) = (a.map(byte => byte % 3), b.map(byte => byte % 3))
+  expect can_spell(word, letters) == without(word, letters).is_empty()
+}
