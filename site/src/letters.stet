@@ -62,3 +62,13 @@ pub fn can_spell(part: [u8], letters: [u8]) -> Bool {
   part.size <= letters.size
     and part.all(letter => part.count(it => it == letter) <= letters.count(it => it == letter))
 }
+
+// Returns the letters from A to Z in some text, in lower case.
+pub fn typed(text: Str) -> Text {
+  text.bytes.lower_ascii().filter(byte => byte is 'a'..='z').utf8_lossy()
+}
+
+// Returns each letter as a capital, which is how the page shows them.
+pub fn capitals(letters: [u8]) -> List<Text> {
+  letters.upper_ascii().map(letter => "{Char(letter)}")
+}

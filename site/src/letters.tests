@@ -30,3 +30,5 @@ test "a word can be spelled if nothing remains once the letters are taken" (
   (word, letters) = (a.map(byte => byte % 3), b.map(byte => byte % 3))
   expect can_spell(word, letters) == without(word, letters).is_empty()
 }
+
+expect typed(" T3a-é Rip!") == "tarip"

@@ -1,0 +1,11 @@
+.map { position: relative; overflow: hidden; }
+.map > svg { position: absolute; inset: 0; width: 100%; height: 100%; max-width: none; }
+svg svg { overflow: visible; }
+
+path { fill: none; }
+.bank path { stroke: var(--bank); }
+.bank rect { fill: var(--bank); }
+.bed path { stroke: var(--bed); }
+.bed rect { fill: var(--bed); }
+.water path { stroke: var(--water); }
+.water rect { fill: var(--water); }

@@ -1,0 +1,67 @@
+// The map: streams drawn in SVG, with the pools' tiles laid over them in HTML.
+import ./attempt { Attempt }
+import ./layout { Layout }
+import ./pool { PoolTiles }
+
+pub view RiverMap(attempt: Attempt, width: F64, height: F64) {
+  live plan = layout.arrange(attempt.river, width, height)
+
+  <div
+    class="map"
+    style.height="{@plan.height}px"
+    style.--tile-width="{@plan.tile_width}px"
+    style.--tile-height="{@plan.tile_height}px"
+  >
+    <svg aria-hidden="true">
+      <svg x="50%">
+        <Riverbed attempt={attempt} plan={@plan} part="bank" margin={7.0}/>
+        <Riverbed attempt={attempt} plan={@plan} part="bed" margin={0.0}/>
+        <Water attempt={attempt} plan={@plan}/>
+      </svg>
+    </svg>
+    for at, spot in @plan.spots key at { <PoolTiles attempt={attempt} at={at} spot={spot}/> }
+  </div>
+}
+
+// The bank is the same shape as the bed, drawn first and a little larger.
+view Riverbed(attempt: Attempt, plan: Layout, part: HtmlName, margin: F64) {
+  <g class={part}>
+    for at in 0..plan.spots.size {
+      <path
+        d={plan.stream(attempt.river, at).path()}
+        stroke-width={breadth(attempt, plan, at) + margin + 5.0}
+      />
+      <Pond plan={plan} at={at} margin={margin / 2.0 + 2.5}/>
+    }
+  </g>
+}
+
+view Water(attempt: Attempt, plan: Layout) {
+  <g class="water">
+    for at in 0..plan.spots.size {
+      if attempt.is_wet(at) {
+        <path d={plan.stream(attempt.river, at).path()} stroke-width={breadth(attempt, plan, at)}/>
+        <Pond plan={plan} at={at} margin={0.0}/>
+      }
+    }
+  </g>
+}
+
+// A stream is as broad as the word that it carries is long.
+fn breadth(attempt: Attempt, plan: Layout, at: Size) -> F64 {
+  (2.0 + F64(attempt.river.pools[at].size()) * 2.4) * (0.45 + plan.tile_width / 70.0)
+}
+
+view Pond(plan: Layout, at: Size, margin: F64) {
+  spot = plan.spots[at]
+  width = spot.width + plan.tile_width * 0.4 + margin * 2.0
+  height = plan.tile_height * 1.3 + margin * 2.0
+
+  <rect
+    x={spot.center.x - width / 2.0}
+    y={spot.center.y - height / 2.0}
+    width={width}
+    height={height}
+    rx={plan.tile_width * 0.42 + margin}
+  />
+}

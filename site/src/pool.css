@@ -1,0 +1,89 @@
+.pool {
+  position: absolute;
+  left: calc(50% + var(--x));
+  top: var(--y);
+  translate: -50% -50%;
+}
+
+.tiles { display: flex; }
+
+.tile {
+  --gap: calc(var(--tile-width) * 0.045);
+  position: relative;
+  display: grid;
+  place-items: center;
+  width: calc(var(--tile-width) - 2 * var(--gap));
+  height: var(--tile-height);
+  margin-inline: var(--gap);
+  border-radius: calc(var(--tile-width) * 0.2);
+  background: var(--paper);
+  box-shadow: inset 0 -3px 0 rgb(0 0 0 / 0.13);
+  color: var(--ink);
+  font: 700 calc(var(--tile-width) * 0.5 + 5px) / 1 var(--font-heading);
+}
+
+.tile.empty { background: var(--hollow); box-shadow: inset 0 2px 3px rgb(60 40 0 / 0.3); }
+.fixed .tile { background: var(--stone); box-shadow: inset 0 -3px 0 rgb(0 0 0 / 0.3); color: #fff; }
+.unknown .tile { color: #b3301c; }
+
+/* The real caret is hidden with its field, so the next tile draws one. */
+.pool:focus-within .next::after {
+  content: "";
+  position: absolute;
+  inset: auto 22% 18%;
+  height: 3px;
+  border-radius: 2px;
+  background: var(--ink);
+  animation: blink 1.1s steps(1) infinite;
+}
+
+@keyframes blink { 60% { opacity: 0; } }
+
+/* The field lies unseen over the tiles. At a smaller font size, a phone would zoom in on it. */
+input {
+  position: absolute;
+  inset: -8px -6px;
+  width: calc(100% + 12px);
+  height: calc(100% + 16px);
+  min-width: 0;
+  max-width: none;
+  opacity: 0;
+  font-size: 16px;
+  cursor: pointer;
+  scroll-margin-block: 6rem 11rem;
+}
+
+.sandbar {
+  position: absolute;
+  left: 50%;
+  bottom: calc(100% + var(--tile-height) * 0.15 + 1px);
+  translate: -50%;
+  margin: 0;
+  padding: 0.42em 0.62em 0.22em;
+  border-radius: 55% 60% 30% 26% / 85% 90% 22% 24%;
+  background: var(--sandbar);
+  box-shadow: 0 0 0 2px var(--sandbar-edge);
+  color: #4d3305;
+  font: 700 calc(var(--tile-width) * 0.2 + 10px) / 1 var(--font-heading);
+  white-space: nowrap;
+}
+
+.notes {
+  position: absolute;
+  left: 50%;
+  top: calc(100% + var(--tile-height) * 0.15 + 4px);
+  translate: -50%;
+  display: flex;
+  flex-wrap: wrap;
+  justify-content: center;
+  gap: 2px 4px;
+  width: calc(var(--room) - 4px);
+  font-size: calc(var(--tile-width) * 0.08 + 10px);
+  line-height: 1.45;
+  text-align: center;
+  pointer-events: none;
+}
+
+.notes p { margin: 0; padding: 0 0.6em; border-radius: 0.75em; }
+.missing { background: #ffe6df; color: #932410; }
+.left-over { background: #fffbea; color: #574410; }
