@@ -8,7 +8,6 @@
   --font-heading: "Iowan Old Style", "Palatino Linotype", Palatino, Georgia, "DejaVu Serif", serif;
 
   --sky: light-dark(#cfe9f3, #101c38);
-  --meadow: light-dark(#a9cf84, #28503f);
   --bank: light-dark(#7fab62, #1c3b30);
   --bed: light-dark(#e6d3a3, #7d7358);
   --hollow: light-dark(#cfb880, #a39672);
@@ -21,4 +20,8 @@
   --ink: #22313c;
 }
 
-body { margin: 0; background: var(--meadow); }
+body { margin: 0; background: var(--sky); }
+
+@media (prefers-reduced-motion: reduce) {
+  *, ::after { animation: none !important; transition: none !important; }
+}

@@ -1,6 +1,8 @@
-.map { position: relative; overflow: hidden; }
+.map { position: relative; overflow-x: clip; }
 .map > svg { position: absolute; inset: 0; width: 100%; height: 100%; max-width: none; }
-svg svg { overflow: visible; }
+
+/* The sun and the clouds may rise behind the page's heading. */
+svg { overflow: visible; pointer-events: none; }
 
 path { fill: none; }
 .bank path { stroke: var(--bank); }

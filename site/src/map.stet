@@ -2,6 +2,8 @@
 import ./attempt { Attempt }
 import ./layout { Layout }
 import ./pool { PoolTiles }
+import ./scenery { Beach, Land, Sea }
+import ./sources { Sources }
 
 pub view RiverMap(attempt: Attempt, width: F64, height: F64) {
   live plan = layout.arrange(attempt.river, width, height)
@@ -14,9 +16,13 @@ pub view RiverMap(attempt: Attempt, width: F64, height: F64) {
   >
     <svg aria-hidden="true">
       <svg x="50%">
+        <Land river={attempt.river} plan={@plan}/>
         <Riverbed attempt={attempt} plan={@plan} part="bank" margin={7.0}/>
+        <Beach plan={@plan}/>
         <Riverbed attempt={attempt} plan={@plan} part="bed" margin={0.0}/>
+        <Sea plan={@plan}/>
         <Water attempt={attempt} plan={@plan}/>
+        <Sources attempt={attempt} plan={@plan}/>
       </svg>
     </svg>
     for at, spot in @plan.spots key at { <PoolTiles attempt={attempt} at={at} spot={spot}/> }

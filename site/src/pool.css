@@ -22,7 +22,7 @@
   font: 700 calc(var(--tile-width) * 0.5 + 5px) / 1 var(--font-heading);
 }
 
-.tile.empty { background: var(--hollow); box-shadow: inset 0 2px 3px rgb(60 40 0 / 0.3); }
+.tile.blank { background: var(--hollow); box-shadow: inset 0 2px 3px rgb(60 40 0 / 0.3); }
 .fixed .tile { background: var(--stone); box-shadow: inset 0 -3px 0 rgb(0 0 0 / 0.3); color: #fff; }
 .unknown .tile { color: #b3301c; }
 
