@@ -1,4 +1,4 @@
-import test_tabs { css, open_tab }
+import test_tabs { BrowserTab, css, open_tab, wait }
 
 with test_tabs
 
@@ -16,4 +16,22 @@ test "a pool keeps only letters, and only as many as fit" {
   tab.type("Spring 2", "T 0-o,ES")
   expect tab.value("Spring 2") == "toe"
   expect tab.texts(css("#pool-1 .tile")) == ["T", "O", "E"]
+}
+
+fn running_streams(tab: BrowserTab) -> List<Int> {
+  [0, 1, 2, 3, 4, 5, 6].filter(at => tab.count(css("#stream-{at}")) == 1)
+}
+
+test "water is drawn in just the streams that flow" {
+  tab = open_tab("/")
+  wait(2s)
+  expect running_streams(tab) == [0, 4]
+  tab.type("Spring 2", "toe")
+  tab.type("Junction 1", "towel")
+  wait(2s)
+  expect running_streams(tab) == [0, 1, 2, 4]
+  expect tab.attribute(css("#stream-2"), "stroke-dasharray") == "1 2"
+  tab.type("Spring 2", "to")
+  wait(2s)
+  expect running_streams(tab) == [0, 4]
 }

@@ -135,6 +135,8 @@ pub fn Curve.at(self, t: F64) -> Point {
   }
 }
 
+pub fn Point.moved(self, x: F64, y: F64) -> Point { Point { x: @x + x, y: @y + y } }
+
 pub fn Point.text(self) -> Text { "{@x.to_fixed(1)} {@y.to_fixed(1)}" }
 
 pub fn Curve.path(self) -> Text {

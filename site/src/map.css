@@ -10,4 +10,15 @@ path { fill: none; }
 .bed path { stroke: var(--bed); }
 .bed rect { fill: var(--bed); }
 .water path { stroke: var(--water); }
-.water rect { fill: var(--water); }
+.pond { fill: var(--bed); transition: fill 0.3s; }
+.pond.filled { fill: var(--water); }
+
+.water .ripples {
+  stroke: #ffffffa0;
+  stroke-width: 2;
+  stroke-linecap: round;
+  stroke-dasharray: 9 21 3 17;
+  animation: ripple 1.5s linear infinite;
+}
+
+@keyframes ripple { to { stroke-dashoffset: -50; } }

@@ -1,12 +1,30 @@
 // The map: streams drawn in SVG, with the pools' tiles laid over them in HTML.
 import ./attempt { Attempt }
+import ./duck { Duck }
+import ./flow { Flow }
 import ./layout { Layout }
 import ./pool { PoolTiles }
 import ./scenery { Beach, Land, Sea }
 import ./sources { Sources }
 
+// Give this a key for each river, so that its water starts afresh.
 pub view RiverMap(attempt: Attempt, width: F64, height: F64) {
-  live plan = layout.arrange(attempt.river, width, height)
+  live river = attempt.river
+  live plan = layout.arrange(@river, width, height)
+  var flow = Flow(@river, sources.springs(@river, @plan)[0])
+
+  task run_water {
+    run while not @flow.is_still(attempt)
+
+    // A minute in each frame puts everything in its place at once.
+    is_instant = Window.matches_media("(prefers-reduced-motion: reduce)")
+    var last_frame = await Window.next_frame()
+    loop {
+      now = await Window.next_frame()
+      @flow.advance(attempt, if is_instant { 60.0 } else { min(now - last_frame, 100.0) / 1000.0 })
+      last_frame = now
+    }
+  }
 
   <div
     class="map"
@@ -16,13 +34,14 @@ pub view RiverMap(attempt: Attempt, width: F64, height: F64) {
   >
     <svg aria-hidden="true">
       <svg x="50%">
-        <Land river={attempt.river} plan={@plan}/>
+        <Land river={@river} plan={@plan}/>
         <Riverbed attempt={attempt} plan={@plan} part="bank" margin={7.0}/>
         <Beach plan={@plan}/>
         <Riverbed attempt={attempt} plan={@plan} part="bed" margin={0.0}/>
         <Sea plan={@plan}/>
-        <Water attempt={attempt} plan={@plan}/>
+        <Water attempt={attempt} plan={@plan} flow={@flow}/>
         <Sources attempt={attempt} plan={@plan}/>
+        <Duck river={@river} plan={@plan} flow={@flow}/>
       </svg>
     </svg>
     for at, spot in @plan.spots key at { <PoolTiles attempt={attempt} at={at} spot={spot}/> }
@@ -42,15 +61,27 @@ view Riverbed(attempt: Attempt, plan: Layout, part: HtmlName, margin: F64) {
   </g>
 }
 
-view Water(attempt: Attempt, plan: Layout) {
+view Water(attempt: Attempt, plan: Layout, flow: Flow) {
   <g class="water">
-    for at in 0..plan.spots.size {
-      if attempt.is_wet(at) {
-        <path d={plan.stream(attempt.river, at).path()} stroke-width={breadth(attempt, plan, at)}/>
-        <Pond plan={plan} at={at} margin={0.0}/>
+    for at, level in flow.levels key at {
+      if level > 0.0 {
+        course = plan.stream(attempt.river, at).path()
+        <path
+          id="stream-{at}"
+          d={course}
+          pathLength="1"
+          stroke-dasharray="{level} 2"
+          stroke-width={breadth(attempt, plan, at)}
+        />
+        if level == 1.0 { <path class="ripples" d={course}/> }
       }
     }
   </g>
+  for at in 0..plan.spots.size {
+    <g class="pond" class.filled={flow.has_filled(attempt, at)}>
+      <Pond plan={plan} at={at} margin={0.0}/>
+    </g>
+  }
 }
 
 // A stream is as broad as the word that it carries is long.

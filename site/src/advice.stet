@@ -1,0 +1,104 @@
+// What the words around a pool say about it: which letters it can hold, and what to do next.
+import ./attempt { Attempt }
+import ./letters { can_spell, without }
+
+// The letters that a pool's word can be made of, if the other words stay. They're in alphabetical
+// order, and there may be more than the pool needs. `blocked` means that no word could fit.
+pub type Offer = letters(List<u8>) | anything | blocked
+
+pub fn offer(attempt: Attempt, at: Size) -> Offer {
+  size = attempt.river.pools[at].size()
+  arriving = brought_to(attempt, at)
+  if arriving.size > size { return :blocked }
+  if arriving.size == size { return :letters(arriving.sorted()) }
+  wanted_from(attempt, at)
+}
+
+// The letters that are sure to arrive at a junction, from the words upstream of it.
+fn brought_to(attempt: Attempt, at: Size) -> List<u8> {
+  meeting = attempt.river.pools[at].meeting else return []
+  without(carried_by(attempt, meeting.left) + carried_by(attempt, meeting.right), meeting.sandbar)
+}
+
+fn carried_by(attempt: Attempt, at: Size) -> List<u8> {
+  if attempt.holds_word(at) { attempt.words[at].bytes } else { brought_to(attempt, at) }
+}
+
+// The letters that the nearest word downstream needs, and that no other stream is bringing it.
+fn wanted_from(attempt: Attempt, at: Size) -> Offer {
+  below = attempt.river.below(at) else return :anything
+  meeting = attempt.river.pools[below].meeting else panic("only a junction is below a pool")
+  downstream: Offer = if attempt.holds_word(below) {
+    :letters(attempt.words[below].bytes)
+  } else {
+    wanted_from(attempt, below)
+  }
+
+  :letters(held) = downstream else return downstream
+
+  needed = held + meeting.sandbar.bytes
+  supplied = carried_by(attempt, if at == meeting.left { meeting.right } else { meeting.left })
+  if not can_spell(supplied, needed) { return :blocked }
+  :letters(without(needed, supplied).sorted())
+}
+
+// Returns a sentence or two about the pool that the player has picked.
+pub fn sentence(attempt: Attempt, at: Size) -> Text {
+  word = attempt.words[at].upper_ascii()
+  if attempt.river.pools[at].is_fixed { return "{word} is fixed. Pick another pool to fill." }
+  if not attempt.is_full(at) { return prompt(attempt, at) }
+  if not attempt.holds_word(at) { return "{word} isn’t in the word list." }
+  if offer(attempt, at) is :letters(offered) and not can_spell(attempt.words[at], offered) {
+    return "{word} is a word, but it can’t be made from these letters."
+  }
+
+  if not is_fed(attempt, at) {
+    return "{word} is a word. Now it needs water from both streams."
+  }
+
+  if not attempt.is_wet(at) { return "{word} is a word, but it doesn’t match its streams." }
+  if not fits_downstream(attempt, at) { return "{word} is flowing, but it won’t fit further down." }
+  "{word} is flowing. On to the next pool!"
+}
+
+fn fits_downstream(attempt: Attempt, at: Size) -> Bool {
+  match wanted_from(attempt, at) {
+    :letters(wanted) => can_spell(attempt.words[at], wanted)
+    :anything => true
+    :blocked => false
+  }
+}
+
+fn is_fed(attempt: Attempt, at: Size) -> Bool {
+  meeting = attempt.river.pools[at].meeting else return true
+  attempt.is_wet(meeting.left) and attempt.is_wet(meeting.right)
+}
+
+fn prompt(attempt: Attempt, at: Size) -> Text {
+  size = attempt.river.pools[at].size()
+  match offer(attempt, at) {
+    :letters(offered) if offered.size == size => "Rearrange these {size} letters into a word."
+    :letters(_) => "Choose {size} of these letters that make a word."
+    :anything => "Think of a word of {size} letters that will suit the streams around it."
+    :blocked => "Nothing can fit here until one of your other words changes."
+  }
+}
+
+// Returns the next pool after `at` that's waiting for a word, going round to the first again. If
+// they all have one, it's simply the next that isn't fixed.
+pub fn next_pool(attempt: Attempt, at: Size) -> Size {
+  count = attempt.words.size
+  others = List.filled_by(count, step => (at + 1 + step) % count)
+  others.first_where(other => not attempt.holds_word(other))
+    else others.first_where(other => not attempt.river.pools[other].is_fixed)
+    else at
+}
+
+// A good place to begin is the pool with the fewest letters to choose among.
+pub fn first_pool(attempt: Attempt) -> Size {
+  waiting = List.filled_by(attempt.words.size, at => at).filter(at => not attempt.holds_word(at))
+  waiting.min_by(at => match offer(attempt, at) {
+    :letters(offered) => (offered.size - attempt.river.pools[at].size(), offered.size)
+    :anything | :blocked => (Int.max_value(), 0)
+  }) else next_pool(attempt, attempt.river.mouth())
+}

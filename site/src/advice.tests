@@ -1,0 +1,69 @@
+import ./helpers { attempt_of }
+import ./making { Grade }
+
+const operation = "OPERATION-s(pirate(TEA rip) soon)"
+
+fn offered(attempt: Attempt, at: Size) -> Text {
+  match offer(attempt, at) {
+    :letters(found) => found.utf8_lossy()
+    :anything => "anything"
+    :blocked => "blocked"
+  }
+}
+
+test "going downstream, a junction is offered what its streams bring, less its sandbar" {
+  expect offered(attempt_of("taper-i(TEA RIP)"), 2) == "aeprt"
+  expect offered(attempt_of("taper-i(TEA rip)", ["", "rap"]), 2) == "blocked"
+}
+
+test "going upstream, a pool is offered what no other stream supplies" {
+  expect offered(attempt_of(operation), 3) == "inooprs"
+  expect offered(attempt_of(operation), 1) == "inooprs"
+  expect offered(attempt_of(operation, ["", "", "", "soon"]), 2) == "aeiprt"
+  expect offered(attempt_of(operation, ["", "", "", "soon"]), 1) == "ipr"
+  expect offered(attempt_of(operation, ["", "", "", "moon"]), 1) == "blocked"
+  expect offered(attempt_of("pirate(TEA rip)"), 1) == "anything"
+}
+
+test "a half-typed word or a non-word doesn't change what others are offered" {
+  expect offered(attempt_of(operation, ["", "", "", "so"]), 1) == "inooprs"
+  expect offered(attempt_of(operation, ["", "", "", "snoo"]), 1) == "inooprs"
+}
+
+test "an offer never rules out a word that reaches the sea" (grade: Grade, seed: u8, filled: u16) {
+  set_time_limit(120s)
+  var attempt = Attempt(making.make(grade, seed))
+  pools = copy attempt.river.pools
+  for at, pool in pools {
+    if (Int(filled) >> at) % 2 == 1 { attempt.enter(at, pool.answer) }
+  }
+
+  for at, pool in pools {
+    expect offer(attempt, at) is not :blocked
+    if offer(attempt, at) is :letters(found) { expect can_spell(pool.answer, found) }
+  }
+}
+
+fn said(words: [Str], at: Size) -> Text { sentence(attempt_of(operation, words), at) }
+
+test "each state of a pool has its own advice" {
+  expect said([], 0) == "TEA is fixed. Pick another pool to fill."
+  expect said([], 1) == "Choose 3 of these letters that make a word."
+  expect said(["", "rip"], 2) == "Rearrange these 6 letters into a word."
+  expect said(["", "zip"], 3) == "Nothing can fit here until one of your other words changes."
+  expect said(["", "irp"], 1) == "IRP isn’t in the word list."
+  expect said(["", "zip"], 1) == "ZIP is a word, but it can’t be made from these letters."
+  expect said(["", "", "pirate"], 2) == "PIRATE is a word. Now it needs water from both streams."
+  expect said(["", "rip", "pirate"], 2) == "PIRATE is flowing. On to the next pool!"
+  expect said(["", "rot", "rotate"], 2) == "ROTATE is flowing, but it won’t fit further down."
+  expect sentence(attempt_of("taper-i(TEA rip)", ["", "rap", "taper"]), 2)
+    == "TAPER is a word, but it doesn’t match its streams."
+}
+
+test "the player is led to pools that still need a word" {
+  expect first_pool(attempt_of("OPERATION-s(pirate(TEA rip) SOON)")) == 1
+  expect first_pool(attempt_of("coastline(SILT ocean-t(CAT ONE))")) == 3
+  expect next_pool(attempt_of(operation, ["", "", "pirate"]), 1) == 3
+  expect next_pool(attempt_of(operation), 3) == 1
+  expect next_pool(attempt_of(operation, ["", "zip", "pirate", "soon"]), 3) == 1
+}
