@@ -1,5 +1,7 @@
 // From Bathtub to Sea, a word puzzle in the shape of a river.
+import ./dock { Dock }
 import ./game
+import ./keys
 import ./map { RiverMap }
 
 // Roughly how much of the window's height the bars above and below the map take.
@@ -15,7 +17,7 @@ task follow_window {
 }
 
 view Page() {
-  <div class="page">
+  <div class="page" on.keydown={keys.press(event)}>
     <header><h1>"From Bathtub to Sea"</h1></header>
     <main>
       <RiverMap
@@ -24,5 +26,6 @@ view Page() {
         height={F64(@window_size.1 - bars_height)}
       />
     </main>
+    <Dock/>
   </div>
 }

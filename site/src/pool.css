@@ -5,7 +5,12 @@
   translate: -50% -50%;
 }
 
-.tiles { display: flex; }
+.tiles { display: flex; border-radius: calc(var(--tile-width) * 0.26); }
+
+.selected .tiles, .pool:focus-within .tiles {
+  outline: 3px solid #f2662f;
+  outline-offset: calc(var(--tile-width) * 0.07);
+}
 
 .tile {
   --gap: calc(var(--tile-width) * 0.045);
@@ -27,7 +32,7 @@
 .unknown .tile { color: #b3301c; }
 
 /* The real caret is hidden with its field, so the next tile draws one. */
-.pool:focus-within .next::after {
+.selected .next::after {
   content: "";
   position: absolute;
   inset: auto 22% 18%;

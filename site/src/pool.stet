@@ -11,10 +11,17 @@ pub view PoolTiles(attempt: Attempt, at: Size, spot: Spot) {
   live is_wet = attempt.is_wet(at)
   live is_unknown = attempt.is_full(at) and not attempt.holds_word(at)
 
+  // The caret can't be seen, so it's kept at the end, where the next tile is.
+  fn select() {
+    game.select(at)
+    Window.place_caret("field-{at}", @word)
+  }
+
   <div
     id="pool-{at}"
     class="pool"
     class.fixed={@pool.is_fixed}
+    class.selected={game.selected == at and not attempt.reaches_sea()}
     class.wet={@is_wet}
     class.unknown={@is_unknown}
     style.--x="{spot.center.x}px"
@@ -39,8 +46,8 @@ pub view PoolTiles(attempt: Attempt, at: Size, spot: Spot) {
       spellcheck="false"
       value={@word}
       on.input={game.enter(at, value)}
-      on.focus={Window.place_caret("field-{at}", @word)}
-      on.click={Window.place_caret("field-{at}", @word)}
+      on.focus={select()}
+      on.click={select()}
     />
     <div id="signs-{at}">
       <span class="sr-only">{describe(attempt, at)}</span>

@@ -1,0 +1,1 @@
+.page { display: flex; flex-direction: column; min-height: 100dvh; background: var(--sky); outline: none; }

@@ -1,0 +1,60 @@
+/* On a short window the map scrolls, and this stays in view. */
+footer {
+  position: sticky;
+  bottom: 0;
+  flex: 1 0 auto;
+  display: flex;
+  flex-direction: column;
+  align-items: center;
+  gap: 8px;
+  min-height: 112px;
+  padding: 8px 10px 14px;
+  background: var(--sea);
+  color: #fff;
+  text-align: center;
+}
+
+#advice { margin: 0; font-size: 1.06rem; text-wrap: balance; }
+#advice strong { font: 700 1.3rem / 1.2 var(--font-heading); }
+
+.controls, .tray, .tools { display: flex; flex-wrap: wrap; justify-content: center; align-items: center; }
+.controls { gap: 8px 18px; }
+.tray { gap: 5px; }
+.tools { gap: 6px; }
+
+button {
+  height: 42px;
+  border: 1px solid #ffffff45;
+  background: #ffffff17;
+  box-shadow: none;
+  color: #fff;
+}
+
+button.icon { width: 42px; }
+button:hover:enabled { background: #ffffff33; }
+button:focus-visible { outline: 3px solid var(--sandbar); outline-offset: 2px; }
+
+button.letter {
+  display: grid;
+  place-items: center;
+  width: 40px;
+  height: 44px;
+  padding: 0;
+  border: 0;
+  border-radius: 9px;
+  background: var(--paper);
+  box-shadow: inset 0 -3px 0 rgb(0 0 0 / 0.15);
+  color: var(--ink);
+  font: 700 1.5rem / 1 var(--font-heading);
+  touch-action: manipulation;
+}
+
+button.letter:hover:enabled { background: var(--sandbar); }
+button.letter:disabled { opacity: 0.25; }
+
+@media (width < 640px) {
+  footer { min-height: 150px; }
+  #advice { font-size: 0.95rem; }
+  .tray { flex-basis: 100%; gap: 4px; }
+  button.letter { width: 36px; height: 42px; }
+}

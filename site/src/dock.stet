@@ -1,0 +1,71 @@
+// The bar in the sea, which has advice and letters for the selected pool.
+import icons { Icon }
+import random
+import ./advice
+import ./attempt { Attempt }
+import ./game
+import ./letters { capitals }
+
+pub view Dock() {
+  <footer>
+    <p id="advice" role="status">
+      if game.attempt.reaches_sea() {
+        <strong>"The river has reached the sea!"</strong>
+      } else {
+        {advice.sentence(game.attempt, game.selected)}
+      }
+    </p>
+    if not game.attempt.reaches_sea() {
+      <div class="controls"><Tray attempt={game.attempt} at={game.selected}/></div>
+    }
+  </footer>
+}
+
+// The letters that the pool can be made of, as buttons. Each is spent while the word is using it.
+view Tray(attempt: Attempt, at: Size) {
+  var shuffles = 0
+  live offered = match advice.offer(attempt, at) {
+    :letters(found) if not attempt.river.pools[at].is_fixed => shuffled(found, @shuffles)
+    else => []
+  }
+
+  if not @offered.is_empty() {
+    <div class="tray" role="group" aria-label="Letters for this pool">
+      for place, letter in capitals(@offered) key place {
+        <button
+          class="plain letter"
+          disabled={is_spent(@offered, place, attempt.words[at])}
+          on.click={game.add_letter(letter)}
+        >
+          {letter}
+        </button>
+      }
+    </div>
+    <div class="tools">
+      <button class="icon" aria-label="Shuffle" title="Shuffle" on.click={@shuffles += 1}>
+        <Icon name={icons.shuffle}/>
+      </button>
+      <button
+        class="icon"
+        aria-label="Take back a letter"
+        title="Take back a letter"
+        disabled={attempt.words[at].is_empty()}
+        on.click={game.remove_letter()}
+      >
+        <Icon name={icons.delete}/>
+      </button>
+    </div>
+  }
+}
+
+fn shuffled(take letters: List<u8>, shuffles: Int) -> List<u8> {
+  var rng = random.new(shuffles)
+  if shuffles > 0 { rng.shuffle(edit letters) }
+  letters
+}
+
+// Where a letter is offered more than once, the word uses its copies from the left.
+fn is_spent(offered: [u8], place: Size, word: Str) -> Bool {
+  letter = offered[place]
+  offered[..place].count(it => it == letter) < word.bytes.count(it => it == letter)
+}

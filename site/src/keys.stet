@@ -1,0 +1,38 @@
+// The keyboard. Typing goes to the selected pool, wherever on the page the focus is.
+import ./advice
+import ./game
+import ./letters
+
+pub fn press(event: KeyEvent) {
+  if event.ctrl or event.meta or event.alt { return }
+  (attempt, at) = (copy game.attempt, game.selected)
+  count = attempt.words.size
+  match event.key {
+    // On a button, Enter has to press the button.
+    "Enter" if event.in_text_field => go_to(advice.next_pool(attempt, at))
+    "ArrowRight" => go_to((at + 1) % count)
+    "ArrowLeft" => go_to((at + count - 1) % count)
+    "ArrowDown" => go_to(attempt.river.below(at) else at)
+    "ArrowUp" => go_to(attempt.river.pools[at].meeting?.left else at)
+    "Escape" => game.enter(at, "")
+    // These would move the hidden caret away from the end of the word.
+    "Home" | "End" if event.in_text_field => {}
+    _ if event.in_text_field => return
+    "Backspace" => {
+      game.remove_letter()
+      go_to(at)
+    }
+    else => {
+      if event.key.size != 1 or letters.typed(event.key).is_empty() { return }
+      game.add_letter(event.key)
+      go_to(at)
+    }
+  }
+
+  event.prevent_default()
+}
+
+fn go_to(at: Size) {
+  game.select(at)
+  Window.focus("field-{at}")
+}
