@@ -1,0 +1,42 @@
+import random
+import ./helpers { attempt_of }
+import ./making { Grade }
+
+test "a hint adds one letter to what's right so far" {
+  expect hint(attempt_of("pirate(TEA RIP)"), 2) == Hint { at: 2, start: "p" }
+  expect hint(attempt_of("pirate(TEA RIP)", ["", "", "pi"]), 2) == Hint { at: 2, start: "pir" }
+  expect hint(attempt_of("pirate(TEA RIP)", ["", "", "pitrae"]), 2) == Hint { at: 2, start: "pir" }
+}
+
+test "a hint follows the player's own word, and not the river's" {
+  expect hint(attempt_of("pirate(TEA rip)", ["", "rot"]), 2) == Hint { at: 2, start: "r" }
+  expect hint(attempt_of("PIRATE(tea rip)", ["art"]), 1) == Hint { at: 1, start: "p" }
+}
+
+test "a word that leads nowhere is replaced" {
+  expect hint(attempt_of("PIRATE(tea RIP)", ["zoo"]), 0) == Hint { at: 0, start: "t" }
+}
+
+test "a hint passes over a pool that's fixed or done, and there's none at the end" {
+  expect hint(attempt_of("pirate(TEA rip)", ["", "rip"]), 0) == Hint { at: 2, start: "p" }
+  expect hint(attempt_of("pirate(TEA RIP)", ["", "", "pirate"]), 2) is none
+}
+
+test "from any muddle, hints alone reach the sea" (grade: Grade, seed: u8) {
+  set_time_limit(180s)
+  var attempt = Attempt(making.make(grade, seed)), rng = random.new(seed)
+  pools = copy attempt.river.pools
+  familiar = dictionary.familiar_words()
+  for at, pool in pools {
+    word = rng.choice(familiar.filter(it => it.size == pool.size())) else panic("there are some")
+    attempt.enter(at, word[..rng.between(0, word.size)])
+  }
+
+  // Each hint settles a letter for good, so there's at most one for each tile.
+  for _ in 0..pools.sum(pool => if pool.is_fixed { 0 } else { pool.size() }) {
+    found = hint(attempt, rng.below(pools.size)) else break
+    expect attempt.enter(found.at, found.start)
+  }
+
+  expect attempt.reaches_sea()
+}
