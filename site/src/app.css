@@ -1,1 +1,32 @@
 .page { display: flex; flex-direction: column; min-height: 100dvh; background: var(--sky); outline: none; }
+
+header {
+  position: relative;
+  z-index: 1;
+  display: grid;
+  grid-template: "title heading buttons" / 1fr auto 1fr;
+  align-items: center;
+  gap: 2px 20px;
+  min-height: 78px;
+  padding: 10px 22px 4px;
+  color: light-dark(#1d4459, #e3edf7);
+}
+
+h1, h2, p { margin: 0; }
+h1 { grid-area: title; font-size: 1.3rem; line-height: 1.1; white-space: nowrap; }
+h1 span { display: block; color: light-dark(#17769f, #7cc6ee); font-style: italic; }
+
+.heading { grid-area: heading; text-align: center; }
+h2 { font-size: 1.45rem; line-height: 1.3; }
+.heading p { font-size: 0.97rem; line-height: 1.35; text-wrap: balance; }
+[role="alert"] { color: light-dark(#932410, #ffb4a3); }
+
+nav { grid-area: buttons; display: flex; justify-content: end; gap: 6px; }
+
+@media (width < 900px) {
+  header { grid-template: "title buttons" "heading heading" / 1fr auto; padding: 8px 12px 4px; }
+  h1 { font-size: 1rem; }
+  h1 span { display: inline; }
+  h2 { font-size: 1.2rem; }
+  .heading p { font-size: 0.88rem; }
+}

@@ -4,10 +4,10 @@ import ./game
 import ./keys
 import ./map { RiverMap }
 
-// Roughly how much of the window's height the bars above and below the map take.
-const bars_height = 200
-
 var window_size = Window.size()
+
+// This is about what the heading and the dock take, which is more where they have to wrap.
+live bars_height = if @window_size.0 < 900 { 276 } else { 192 }
 
 task follow_window {
   loop {
@@ -18,12 +18,23 @@ task follow_window {
 
 view Page() {
   <div class="page" on.keydown={keys.press(event)}>
-    <header><h1>"From Bathtub to Sea"</h1></header>
+    <header>
+      <h1>"From Bathtub " <span>"to Sea"</span></h1>
+      <div class="heading">
+        <h2>{game.trip.name()}</h2>
+        if game.has_bad_address {
+          <p role="alert">"That link doesn’t lead to a river, so here’s one from the atlas."</p>
+        } else {
+          <p>{game.trip.caption()}</p>
+        }
+      </div>
+    </header>
     <main>
       <RiverMap
+        key={game.river_key}
         attempt={game.attempt}
         width={F64(@window_size.0)}
-        height={F64(@window_size.1 - bars_height)}
+        height={F64(@window_size.1 - @bars_height)}
       />
     </main>
     <Dock/>

@@ -3,7 +3,7 @@ import test_tabs { BrowserTab, css, open_tab, wait }
 with test_tabs
 
 test "a dry junction shows what's missing and what's left over, until it flows" {
-  tab = open_tab("/")
+  tab = open_tab("/?river=11")
   tab.type("Spring 2", "tie")
   tab.type("Junction 1", "towel")
   expect tab.texts(css("#pool-2 .notes p")) == ["missing O", "left over I"]
@@ -12,7 +12,7 @@ test "a dry junction shows what's missing and what's left over, until it flows" 
 }
 
 test "a pool keeps only letters, and only as many as fit" {
-  tab = open_tab("/")
+  tab = open_tab("/?river=11")
   tab.type("Spring 2", "T 0-o,ES")
   expect tab.value("Spring 2") == "toe"
   expect tab.texts(css("#pool-1 .tile")) == ["T", "O", "E"]
@@ -23,7 +23,7 @@ fn running_streams(tab: BrowserTab) -> List<Int> {
 }
 
 test "water is drawn in just the streams that flow" {
-  tab = open_tab("/")
+  tab = open_tab("/?river=11")
   wait(2s)
   expect running_streams(tab) == [0, 4]
   tab.type("Spring 2", "toe")

@@ -1,5 +1,5 @@
 import test_tabs { BrowserTab, css, open_tab }
-import ./helpers { advice_shown, words_shown }
+import ./reading { advice_shown, words_shown }
 
 with test_tabs
 
@@ -8,7 +8,7 @@ fn tray(tab: BrowserTab) -> Text { tab.texts(css(".letter")).join("") }
 fn spent(tab: BrowserTab) -> Text { tab.texts(css(".letter:disabled")).join("") }
 
 test "a word can be spelled from the tray, and taken back" {
-  tab = open_tab("/")
+  tab = open_tab("/?river=11")
   tab.click("Spring 2")
 
   // These are WATERMELON and the sandbars I and O, less RAIN and OWL.
@@ -23,7 +23,7 @@ test "a word can be spelled from the tray, and taken back" {
 }
 
 test "shuffling changes only the order of the letters" {
-  tab = open_tab("/")
+  tab = open_tab("/?river=11")
   tab.click("Spring 2")
   before = tray(tab)
   tab.click("Shuffle")
@@ -31,7 +31,7 @@ test "shuffling changes only the order of the letters" {
 }
 
 test "a fixed pool has no tray" {
-  tab = open_tab("/")
+  tab = open_tab("/?river=11")
   tab.click("Spring 1")
   expect tray(tab) == "" and advice_shown(tab) == "OWL is fixed. Pick another pool to fill."
 }

@@ -1,22 +1,42 @@
 // The game in progress. Other files can read it, and change it only by the functions here.
+import router
+import storage
 import ./advice
-import ./attempt { Attempt }
-import ./letters
+import ./logbook { Logbook }
 import ./notation
+import ./trip { Trip, from_query }
 
-pub var attempt = Attempt(
-  notation.read("WATERMELON-i(towel-o(OWL toe) marine-l(elm RAIN))") else panic("it's a river")
-)
+live saved = storage.slot("logbook", Logbook())
+pub live log = @saved.value
+
+// This is decided once, so that finishing the river doesn't whisk it away.
+var home = Trip.charted(@log.next_unfinished() else 0)
+
+live addressed = from_query(router.query("river"), router.query("day"), router.query("map"))
+
+pub live has_bad_address =
+  @addressed is none and ["river", "day", "map"].any(name => router.query(name) is not none)
+
+pub live trip = @addressed else @home
+pub live river = @trip.river()
+pub live river_key = notation.write(@river)
+pub live attempt = @log.attempt(@river)
+
+// The pool that was picked last, and the key of the river that it's in.
+var picked: (Text, Size)? = none
 
 // The pool that the keyboard and the tray fill.
-pub var selected = advice.first_pool(@attempt)
+pub live selected: Size = match @picked {
+  some((key, at)) if key == @river_key => at
+  else => advice.first_pool(@attempt)
+}
 
-pub fn select(at: Size) { @selected = at }
+pub fn select(at: Size) { @picked = (@river_key, at) }
 
-// Takes whatever is in a pool's field, and keeps as many of its letters as fit.
 pub fn enter(at: Size, typed: Str) {
-  word = letters.typed(typed).first_bytes(@attempt.river.pools[at].size())
-  @attempt.enter(at, word)
+  select(at)
+  current = copy @river
+  @saved.change(it => it.enter(current, at, typed))
 }
 
 pub fn add_letter(letter: Str) { enter(@selected, "{@attempt.words[@selected]}{letter}") }

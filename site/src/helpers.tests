@@ -1,4 +1,3 @@
-import test_tabs { BrowserTab, css }
 import ./attempt { Attempt }
 import ./notation
 import ./river { River }
@@ -11,10 +10,3 @@ pub fn attempt_of(text: Str, words: [Str] = []) -> Attempt {
   for at, word in words { attempt.enter(at, word) }
   attempt
 }
-
-// Returns what each pool's tiles show, upstream first.
-pub fn words_shown(tab: BrowserTab) -> List<Text> {
-  List.filled_by(tab.count(css(".pool")), at => tab.texts(css("#pool-{at} .tile")).join(""))
-}
-
-pub fn advice_shown(tab: BrowserTab) -> Text { tab.texts(css("#advice")).join("") }

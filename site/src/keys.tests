@@ -1,5 +1,5 @@
 import test_tabs { BrowserTab, css, open_tab }
-import ./helpers { advice_shown, words_shown }
+import ./reading { advice_shown, words_shown }
 
 with test_tabs
 
@@ -8,19 +8,19 @@ fn press_each(tab: BrowserTab, keys: Str) {
 }
 
 test "a river can be finished from the keyboard, without a click" {
-  tab = open_tab("/")
+  tab = open_tab("/?river=11")
   press_each(tab, "t o e enter t o w e l enter e l m enter m a r i n e")
   expect advice_shown(tab) == "The river has reached the sea!"
 }
 
 test "the arrows follow the streams, and Escape empties a pool" {
-  tab = open_tab("/")
+  tab = open_tab("/?river=11")
   press_each(tab, "t o x backspace down t o w right e l down m a escape up a")
   expect words_shown(tab) == ["OWL", "TO", "TOW", "ELA", "RAIN", "", "WATERMELON"]
 }
 
 test "typing goes on in the selected pool after a button is pressed" {
-  tab = open_tab("/")
+  tab = open_tab("/?river=11")
   tab.press("t")
   tab.click("Shuffle")
   press_each(tab, "ctrl+a 7 o")
@@ -31,7 +31,7 @@ test "typing goes on in the selected pool after a button is pressed" {
 }
 
 test "no key changes a fixed word" {
-  tab = open_tab("/")
+  tab = open_tab("/?river=11")
   tab.click("Spring 1")
   press_each(tab, "backspace escape x")
   tab.click(css("h1"))

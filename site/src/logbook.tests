@@ -1,0 +1,27 @@
+import ./helpers { river_of }
+
+test "each river keeps its own words" {
+  (pirate, other) = (river_of("pirate(TEA rip)"), river_of("pirate(tea RIP)"))
+  var log = Logbook()
+  log.enter(pirate, 1, "R i p e")
+  expect log.attempt(pirate).words == ["tea", "rip", ""]
+  expect log.attempt(other).words == ["", "rip", ""] and log.progress(other) == Progress {}
+}
+
+test "a river that has reached the sea stays finished" {
+  pirate = atlas.entries[0].river
+  var log = Logbook()
+  log.enter(pirate, 2, "parrot")
+  expect log.next_unfinished() == 0
+  log.enter(pirate, 2, "pirate")
+  log.enter(pirate, 2, "")
+  expect log.next_unfinished() == 1 and log.next_unfinished(start: 16) == 1
+  expect log.next_unfinished(start: 5) == 5
+}
+
+test "saved words that were tampered with can't break the rules" {
+  words: List<Text> = ["eat", "ripe", "Pi-é", "extra"]
+  var log = Logbook()
+  log.rivers["pirate(TEA rip)"] = Progress { words }
+  expect log.attempt(river_of("pirate(TEA rip)")).words == ["tea", "", "pi"]
+}
