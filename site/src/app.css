@@ -9,17 +9,17 @@ header {
   gap: 2px 20px;
   min-height: 78px;
   padding: 10px 22px 4px;
-  color: light-dark(#1d4459, #e3edf7);
+  color: #1d4459;
 }
 
 h1, h2, p { margin: 0; }
 h1 { grid-area: title; font-size: 1.3rem; line-height: 1.1; white-space: nowrap; }
-h1 span { display: block; color: light-dark(#17769f, #7cc6ee); font-style: italic; }
+h1 span { display: block; color: #17769f; font-style: italic; }
 
 .heading { grid-area: heading; text-align: center; }
 h2 { font-size: 1.45rem; line-height: 1.3; }
 .heading p { font-size: 0.97rem; line-height: 1.35; text-wrap: balance; }
-[role="alert"] { color: light-dark(#932410, #ffb4a3); }
+[role="alert"] { color: #932410; }
 
 nav { grid-area: buttons; display: flex; justify-content: end; gap: 6px; }
 
@@ -29,4 +29,10 @@ nav { grid-area: buttons; display: flex; justify-content: end; gap: 6px; }
   h1 span { display: inline; }
   h2 { font-size: 1.2rem; }
   .heading p { font-size: 0.88rem; }
+}
+
+@media (prefers-color-scheme: dark) {
+  header { color: #e3edf7; }
+  h1 span { color: #7cc6ee; }
+  [role="alert"] { color: #ffb4a3; }
 }

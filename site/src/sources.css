@@ -10,10 +10,10 @@
 .wood { fill: #b88d5c; }
 .carrot { fill: #f29040; }
 .coal { fill: #34454f; }
-.window { fill: light-dark(#cfe9f3, #ffd95e); }
+.window { fill: #cfe9f3; }
 .bubble { fill: #ffffff88; stroke: #7db6d1; stroke-width: 1.2; }
 
-.pipe, .handle { fill: none; stroke: light-dark(#34454f, #93a5b1); stroke-width: 4; }
+.pipe, .handle { fill: none; stroke: #34454f; stroke-width: 4; }
 .twig { fill: none; stroke: #8a6742; stroke-width: 2.4; }
 .shine { fill: none; stroke: #c9e2ec; stroke-width: 3; }
 .dots { stroke: #fffefa; stroke-width: 5; }
@@ -24,3 +24,8 @@
 .sparkle { stroke: #ffffffb0; stroke-width: 2; stroke-dasharray: 4 12; animation: fall 0.5s linear infinite; }
 
 @keyframes fall { to { stroke-dashoffset: -16; } }
+
+@media (prefers-color-scheme: dark) {
+  .window { fill: #ffd95e; }
+  .pipe, .handle { stroke: #93a5b1; }
+}
