@@ -1,4 +1,5 @@
 // From Bathtub to Sea, a word puzzle in the shape of a river.
+import widgets/toasts
 import ./dock { Dock }
 import ./game
 import ./keys
@@ -38,5 +39,6 @@ view Page() {
       />
     </main>
     <Dock/>
+    <toasts.ToastList/>
   </div>
 }

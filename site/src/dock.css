@@ -32,7 +32,17 @@ button {
 
 button.icon { width: 42px; }
 button:hover:enabled { background: #ffffff33; }
-button:focus-visible { outline: 3px solid var(--sandbar); outline-offset: 2px; }
+:focus-visible { outline: 3px solid #fff; outline-offset: 2px; }
+
+#score { margin: 0; }
+
+#next {
+  height: 42px;
+  border: 0;
+  background: var(--sandbar);
+  color: var(--ink);
+  font-weight: 700;
+}
 
 button.letter {
   display: grid;

@@ -7,18 +7,46 @@ import ./game
 import ./letters { capitals }
 
 pub view Dock() {
+  live is_finished = game.attempt.reaches_sea()
+
   <footer>
     <p id="advice" role="status">
-      if game.attempt.reaches_sea() {
+      if @is_finished {
         <strong>"The river has reached the sea!"</strong>
       } else {
         {advice.sentence(game.attempt, game.selected)}
       }
     </p>
-    if not game.attempt.reaches_sea() {
-      <div class="controls"><Tray attempt={game.attempt} at={game.selected}/></div>
-    }
+    <div class="controls">
+      if @is_finished { <Ending/> } else { <Tray attempt={game.attempt} at={game.selected}/> }
+      <div class="tools">
+        if not @is_finished {
+          <button on.click={game.take_hint()}><Icon name={icons.lightbulb}/>"Hint"</button>
+        }
+        <button disabled={game.attempt == Attempt(game.river)} on.click={game.start_over()}>
+          <Icon name={icons.rotate_ccw}/>"Start over"
+        </button>
+      </div>
+    </div>
   </footer>
+}
+
+view Ending() {
+  <p id="score">{score(game.attempt, game.hints_taken)}</p>
+  if game.next_in_atlas is some(next) {
+    <a id="next" class="button" href={next.address()}>
+      "Next river" <Icon name={icons.arrow_right}/>
+    </a>
+  }
+}
+
+fn score(attempt: Attempt, hints: Int) -> Text {
+  found = attempt.river.pools.count(pool => not pool.is_fixed).with_noun("word", "words")
+  if hints == 0 {
+    "{found}, and no hints."
+  } else {
+    "{found}, with {hints.with_noun("hint", "hints")}."
+  }
 }
 
 // The letters that the pool can be made of, as buttons. Each is spent while the word is using it.

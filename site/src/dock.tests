@@ -35,3 +35,50 @@ test "a fixed pool has no tray" {
   tab.click("Spring 1")
   expect tray(tab) == "" and advice_shown(tab) == "OWL is fixed. Pick another pool to fill."
 }
+
+test "hints spell out a word, and are counted at the end" {
+  tab = open_tab("/?river=1")
+  tab.click("Hint")
+  tab.click("Hint")
+  expect words_shown(tab)[2] == "PI"
+  tab.type("Junction 1", "pirate")
+  expect tab.texts(css("#score")) == ["1 word, with 2 hints."] and not tab.is_visible("Hint")
+}
+
+test "a hint that replaces a word says so" {
+  tab = open_tab("/?river=2")
+  tab.type("Spring 2", "moon")
+  tab.click("Hint")
+  expect words_shown(tab)[1] == "R"
+  expect tab.is_visible("The hint found no way to the sea with MOON.")
+}
+
+test "the end of a river leads to the next one that's unfinished" {
+  tab = open_tab("/?river=4")
+  tab.type("Junction 1", "master")
+  tab.visit("/?river=3")
+  tab.type("Spring 1", "mow")
+  tab.type("Spring 2", "dae")
+  expect not tab.is_visible("Next river")
+  tab.type("Spring 1", "woe")
+  tab.type("Spring 2", "dam")
+  expect tab.texts(css("#score")) == ["2 words, and no hints."]
+  tab.press("enter")
+  tab.press("enter")
+  expect tab.texts(css("h2")) == ["5. Teapot Rill"]
+  tab.press("s")
+  expect words_shown(tab) == ["PAN", "RED", "S", "", "SANDPIPER"]
+}
+
+test "starting over can be undone" {
+  tab = open_tab("/?river=3")
+  expect tab.is_disabled("Start over")
+  tab.type("Spring 1", "woe")
+  tab.click("Hint")
+  tab.click("Start over")
+  expect words_shown(tab) == ["", "", "MEADOW"]
+  tab.click("Undo")
+  expect words_shown(tab) == ["WOE", "D", "MEADOW"]
+  tab.type("Spring 2", "dam")
+  expect tab.texts(css("#score")) == ["2 words, with 1 hint."]
+}

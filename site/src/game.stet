@@ -1,7 +1,9 @@
 // The game in progress. Other files can read it, and change it only by the functions here.
 import router
 import storage
+import widgets/toasts
 import ./advice
+import ./hints
 import ./logbook { Logbook }
 import ./notation
 import ./trip { Trip, from_query }
@@ -21,6 +23,11 @@ pub live trip = @addressed else @home
 pub live river = @trip.river()
 pub live river_key = notation.write(@river)
 pub live attempt = @log.attempt(@river)
+pub live hints_taken = @log.progress(@river).hints
+
+pub live next_in_atlas: Trip? = @log.next_unfinished(
+  start: if @trip is :charted(index) { index + 1 } else { 0 }
+).map(index => Trip.charted(index))
 
 // The pool that was picked last, and the key of the river that it's in.
 var picked: (Text, Size)? = none
@@ -44,4 +51,28 @@ pub fn add_letter(letter: Str) { enter(@selected, "{@attempt.words[@selected]}{l
 pub fn remove_letter() {
   word = copy @attempt.words[@selected]
   enter(@selected, word[..max(word.size - 1, 0)])
+}
+
+// A hint may have to replace a whole word, which would look like a fault if nothing was said.
+pub fn take_hint() {
+  hint = hints.hint(@attempt, @selected) else return
+  if @attempt.holds_word(hint.at) {
+    toasts.show("The hint found no way to the sea with {@attempt.words[hint.at].upper_ascii()}.")
+  }
+
+  select(hint.at)
+  current = copy @river
+  @saved.change(it => it.take_hint(current, hint))
+}
+
+pub action start_over() {
+  restart if running
+
+  current = copy @river
+  before = @log.progress(current)
+  @saved.change(it => it.rewind(current, [], 0))
+  @picked = none
+  if await toasts.show_with_button("The river was drained.", "Undo") {
+    @saved.change(it => it.rewind(current, before.words, before.hints))
+  }
 }

@@ -9,6 +9,7 @@ pub fn press(event: KeyEvent) {
   count = attempt.words.size
   match event.key {
     // On a button, Enter has to press the button.
+    "Enter" if event.in_text_field and attempt.reaches_sea() => Window.focus("next")
     "Enter" if event.in_text_field => go_to(advice.next_pool(attempt, at))
     "ArrowRight" => go_to((at + 1) % count)
     "ArrowLeft" => go_to((at + count - 1) % count)

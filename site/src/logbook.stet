@@ -2,6 +2,7 @@
 import json { Json }
 import ./atlas
 import ./attempt { Attempt }
+import ./hints { Hint }
 import ./letters
 import ./notation
 import ./river { River }
@@ -37,6 +38,18 @@ pub fn Logbook.enter(edit self, river: River, at: Size, typed: Str) {
   edit progress = @rivers.get_or_insert(notation.write(river), Progress {})
   progress.words = attempt.words
   if attempt.reaches_sea() { progress.has_reached_sea = true }
+}
+
+pub fn Logbook.take_hint(edit self, river: River, hint: Hint) {
+  @enter(river, hint.at, hint.start)
+  @rivers.get_or_insert(notation.write(river), Progress {}).hints += 1
+}
+
+// Replaces the words and the count of hints, as when the player starts over or undoes that.
+pub fn Logbook.rewind(edit self, river: River, words: [Text], hint_count: Int) {
+  edit progress = @rivers.get_or_insert(notation.write(river), Progress {})
+  progress.words = words
+  progress.hints = hint_count
 }
 
 // Returns the first river of the atlas that's unfinished, looking from `start` and round again.
