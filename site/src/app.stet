@@ -1,5 +1,7 @@
 // From Bathtub to Sea, a word puzzle in the shape of a river.
+import icons { Icon }
 import widgets/toasts
+import ./chooser { Chooser }
 import ./dock { Dock }
 import ./game
 import ./keys
@@ -18,6 +20,8 @@ task follow_window {
 }
 
 view Page() {
+  var is_choosing = false
+
   <div class="page" on.keydown={keys.press(event)}>
     <header>
       <h1>"From Bathtub " <span>"to Sea"</span></h1>
@@ -29,6 +33,9 @@ view Page() {
           <p>{game.trip.caption()}</p>
         }
       </div>
+      <nav>
+        <button on.click={@is_choosing = true}><Icon name={icons.map}/>"Rivers"</button>
+      </nav>
     </header>
     <main>
       <RiverMap
@@ -39,6 +46,7 @@ view Page() {
       />
     </main>
     <Dock/>
+    if @is_choosing { <Chooser on.close={@is_choosing = false}/> }
     <toasts.ToastList/>
   </div>
 }

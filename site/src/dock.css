@@ -37,7 +37,6 @@ button:hover:enabled { background: #ffffff33; }
 #score { margin: 0; }
 
 #next {
-  height: 42px;
   border: 0;
   background: var(--sandbar);
   color: var(--ink);

@@ -33,11 +33,7 @@ pub view Dock() {
 
 view Ending() {
   <p id="score">{score(game.attempt, game.hints_taken)}</p>
-  if game.next_in_atlas is some(next) {
-    <a id="next" class="button" href={next.address()}>
-      "Next river" <Icon name={icons.arrow_right}/>
-    </a>
-  }
+  <button id="next" on.click={game.go_on()}>"Next river" <Icon name={icons.arrow_right}/></button>
 }
 
 fn score(attempt: Attempt, hints: Int) -> Text {

@@ -5,6 +5,7 @@ import widgets/toasts
 import ./advice
 import ./hints
 import ./logbook { Logbook }
+import ./making { Grade }
 import ./notation
 import ./trip { Trip, from_query }
 
@@ -25,10 +26,6 @@ pub live river_key = notation.write(@river)
 pub live attempt = @log.attempt(@river)
 pub live hints_taken = @log.progress(@river).hints
 
-pub live next_in_atlas: Trip? = @log.next_unfinished(
-  start: if @trip is :charted(index) { index + 1 } else { 0 }
-).map(index => Trip.charted(index))
-
 // The pool that was picked last, and the key of the river that it's in.
 var picked: (Text, Size)? = none
 
@@ -36,6 +33,22 @@ var picked: (Text, Size)? = none
 pub live selected: Size = match @picked {
   some((key, at)) if key == @river_key => at
   else => advice.first_pool(@attempt)
+}
+
+pub fn go(trip: Trip) { router.push(trip.address()) }
+
+pub fn explore(grade: Grade) -> Trip { :uncharted(making.make(grade, Random.below(1_000_000_000))) }
+
+// After the atlas, there's no end of uncharted rivers.
+pub fn go_on() {
+  start = if @trip is :charted(index) { index + 1 } else { 0 }
+  go(
+    if @log.next_unfinished(start: start) is some(index) {
+      :charted(index)
+    } else {
+      explore(:stream)
+    }
+  )
 }
 
 pub fn select(at: Size) { @picked = (@river_key, at) }
