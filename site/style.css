@@ -33,6 +33,12 @@
 
 body { margin: 0; background: var(--sky); }
 
+.missing { background: #ffe6df; color: #932410; }
+.left-over { background: #fff6d2; color: #574410; }
+
+/* Toasts keep clear of the dock. */
+.toasts { --toasts-inset: auto 1rem 10rem auto; }
+
 @media (prefers-reduced-motion: reduce) {
   *, ::after { animation: none !important; transition: none !important; }
 }

@@ -1,11 +1,17 @@
 // From Bathtub to Sea, a word puzzle in the shape of a river.
+import browser
 import icons { Icon }
+import site
 import widgets/toasts
 import ./chooser { Chooser }
 import ./dock { Dock }
 import ./game
+import ./help { Help }
 import ./keys
 import ./map { RiverMap }
+
+// The built page works from any folder of a site.
+const config = site.Config { base: "./" }
 
 var window_size = Window.size()
 
@@ -19,8 +25,20 @@ task follow_window {
   }
 }
 
+action share() {
+  skip if running
+
+  link = "{window.location.origin}{window.location.pathname}{game.trip.address()}"
+  if await Clipboard.write(link) {
+    toasts.show("The link to this river is copied, without your words.", kind: :success)
+  } else {
+    toasts.show("This browser wouldn’t copy the link, which is {link}", duration: 0s)
+  }
+}
+
 view Page() {
   var is_choosing = false
+  var is_helping = false
 
   <div class="page" on.keydown={keys.press(event)}>
     <header>
@@ -35,6 +53,22 @@ view Page() {
       </div>
       <nav>
         <button on.click={@is_choosing = true}><Icon name={icons.map}/>"Rivers"</button>
+        <button
+          class="icon"
+          aria-label="Share this river"
+          title="Share this river"
+          on.click={share()}
+        >
+          <Icon name={icons.link}/>
+        </button>
+        <button
+          class="icon"
+          aria-label="How to play"
+          title="How to play"
+          on.click={@is_helping = true}
+        >
+          <Icon name={icons.circle_question_mark}/>
+        </button>
       </nav>
     </header>
     <main>
@@ -47,6 +81,7 @@ view Page() {
     </main>
     <Dock/>
     if @is_choosing { <Chooser on.close={@is_choosing = false}/> }
+    if @is_helping { <Help on.close={@is_helping = false}/> }
     <toasts.ToastList/>
   </div>
 }

@@ -35,3 +35,18 @@ test "water is drawn in just the streams that flow" {
   wait(2s)
   expect running_streams(tab) == [0, 4]
 }
+
+test "the shared link names the river, even when the address doesn't" {
+  tab = open_tab("/")
+  tab.click("Share this river")
+  expect tab.copied() is some(link) and link.starts_with("http") and link.ends_with("/?river=1")
+}
+
+test "keys pressed while the help is open don't reach the river" {
+  tab = open_tab("/")
+  tab.click("How to play")
+  tab.press("p")
+  tab.click("Pull the plug")
+  tab.press("t")
+  expect tab.value("Junction 1") == "t"
+}

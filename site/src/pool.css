@@ -90,5 +90,3 @@ input {
 }
 
 .notes p { margin: 0; padding: 0 0.6em; border-radius: 0.75em; }
-.missing { background: #ffe6df; color: #932410; }
-.left-over { background: #fffbea; color: #574410; }

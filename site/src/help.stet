@@ -1,0 +1,42 @@
+// The dialog that explains the game.
+import widgets/dialog
+import ./letters { capitals }
+
+pub view Help(on.close) {
+  <dialog.Dialog class="help" aria-label="How to play" on.close={on.close()}>
+    <h2>"How to play"</h2>
+    <p>
+      "Put a word in every pool, and get the water from the bathtub to the sea. Wherever two streams meet, "
+      <strong>"all their letters make one longer word."</strong>
+    </p>
+    <p class="sum"><Word text="tea"/> "+" <Word text="rip"/> "→" <Word text="pirate"/></p>
+    <p>"A " <strong>"sandbar"</strong> " takes out the letter that it shows."</p>
+    <p class="sum">
+      <Word text="tea"/>
+      "+"
+      <Word text="rip"/> <span class="sandbar">"−I"</span>
+      "→"
+      <Word text="taper"/>
+    </p>
+    <p>
+      "Dark words are fixed. The rest are yours, upstream or down, and any words that add up will do. A dry junction shows which letters are "
+      <span class="missing">"missing"</span>
+      " from its streams, and which they bring that are "
+      <span class="left-over">"left over"</span>
+      "."
+    </p>
+    <p class="muted wide-only">
+      "Type into the ringed pool. "
+      <kbd>"Enter"</kbd>
+      " goes to the next, the arrow keys move about, and "
+      <kbd>"Esc"</kbd> " empties a pool."
+    </p>
+    <button class="primary" on.click={on.close()}>"Pull the plug"</button>
+  </dialog.Dialog>
+}
+
+view Word(text: Str) {
+  <span class="word" role="img" aria-label={text}>
+    for place, letter in capitals(text) key place { <b>{letter}</b> }
+  </span>
+}
