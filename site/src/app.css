@@ -17,11 +17,13 @@ h1 { grid-area: title; font-size: 1.3rem; line-height: 1.1; white-space: nowrap;
 h1 span { display: block; color: #17769f; font-style: italic; }
 
 .heading { grid-area: heading; text-align: center; }
-h2 { font-size: 1.45rem; line-height: 1.3; }
+h2 { font: 700 1.45rem / 1.3 var(--font-heading); }
 .heading p { font-size: 0.97rem; line-height: 1.35; text-wrap: balance; }
 [role="alert"] { color: #932410; }
 
 nav { grid-area: buttons; display: flex; justify-content: end; gap: 6px; }
+nav button { background: #ffffffa8; color: inherit; }
+nav button:hover { background: #fff; }
 
 @media (width < 900px) {
   header { grid-template: "title buttons" "heading heading" / 1fr auto; padding: 8px 12px 4px; }
@@ -34,5 +36,7 @@ nav { grid-area: buttons; display: flex; justify-content: end; gap: 6px; }
 @media (prefers-color-scheme: dark) {
   header { color: #e3edf7; }
   h1 span { color: #7cc6ee; }
+  nav button { background: #ffffff1c; }
+  nav button:hover { background: #ffffff38; }
   [role="alert"] { color: #ffb4a3; }
 }

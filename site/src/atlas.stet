@@ -12,7 +12,7 @@ pub const entries: List<Entry> = [
   entry(
     "Plughole Brook",
     "pirate(TEA RIP)",
-    "Where streams meet, all their letters make one word. Type it in. This one sails the seas.",
+    "Where streams meet, all their letters make one longer word. This one has an eye patch.",
   ),
   entry(
     "Gutter Beck",
@@ -30,7 +30,7 @@ pub const entries: List<Entry> = [
     "SANDPIPER(PAN spider(RED sip))",
     "Three springs and two junctions. Pick any pool, and fill them in any order.",
   ),
-  entry("Periscope Creek", "submarine(BUS remain(AIR MEN))", "It’s downhill all the way."),
+  entry("Periscope Creek", "submarine(remain(AIR MEN) BUS)", "It’s downhill all the way."),
   entry(
     "Tumbling Ghyll",
     "WATERFALL(law falter(ELF rat))",
@@ -38,11 +38,11 @@ pub const entries: List<Entry> = [
   ),
   entry(
     "The Long Wade",
-    "shoreline(ISLE HERON-d(hen rod))",
+    "shoreline(HERON-d(hen rod) ISLE)",
     "These springs have to bring a letter for the sandbar as well.",
   ),
   entry("Diver’s Reach", "UNDERWATER(drew nature(TEA urn))", "Take a deep breath."),
-  entry("Moonlit Water", "DOWNSTREAM-o(MOON steward(dew STAR))", "Best paddled after dark."),
+  entry("Moonlit Water", "DOWNSTREAM-o(steward(STAR dew) MOON)", "Best paddled after dark."),
   entry(
     "Picnic Forks",
     "WATERMELON-i(towel-o(OWL toe) marine-l(elm RAIN))",

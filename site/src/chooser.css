@@ -2,6 +2,7 @@
 
 header { display: flex; align-items: center; gap: 12px; }
 h2, h3, p { margin: 0; }
+h2 { flex: none; font: 700 1.4rem / 1.3 var(--font-heading); }
 h3 { font: 700 1.05rem / 1.3 var(--font-heading); }
 #tally { flex: 1; color: var(--muted-foreground); }
 
@@ -18,6 +19,7 @@ li { margin: 0; }
 
 .river {
   display: flex;
+  justify-content: start;
   align-items: center;
   gap: 10px;
   width: 100%;
@@ -36,9 +38,9 @@ li { margin: 0; }
 .river[aria-current="true"] { box-shadow: inset 0 0 0 2px #f2662f; }
 
 /* An unfinished river's sketch is a dry bed, and a finished one's is full of water. */
-svg { flex: none; width: 50px; height: 50px; padding: 2px; border-radius: 8px; background: var(--bank); color: #f6e8bf; }
+svg { flex: none; width: 50px; height: 50px; padding: 4px; border-radius: 8px; background: var(--bank); color: #f6e8bf; }
 .finished svg { background: #cdeefc; color: #1580b5; }
-path { fill: none; stroke: currentColor; stroke-width: 30; stroke-linecap: round; }
+path { fill: none; stroke: currentColor; stroke-width: 34; stroke-linecap: round; }
 circle { fill: currentColor; }
 
 .beyond { display: grid; grid-template-columns: repeat(auto-fit, minmax(15rem, 1fr)); gap: 20px; }

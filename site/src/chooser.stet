@@ -5,7 +5,7 @@ import widgets/dialog
 import ./atlas
 import ./dictionary
 import ./game
-import ./layout
+import ./layout { Curve }
 import ./letters
 import ./making { Grade }
 import ./river { River }
@@ -37,7 +37,7 @@ pub view Chooser(on.close) {
       if @today is some(date) {
         <section>
           <h3>"Today’s river"</h3>
-          <p>"A new one rises every day."</p>
+          <p>"A new one rises every day, and it’s the same for everyone."</p>
           <Card trip={:daily(date)} on.choose={set_out(:daily(date))}/>
         </section>
       }
@@ -82,7 +82,10 @@ view Outline(river: River) {
 
   <svg viewBox="-280 {top} 560 {plan.shore + 50.0 - top}" aria-hidden="true">
     for at, spot in plan.spots key at {
-      <path d={plan.stream(river, at).path()}/>
+      // With no pools drawn, each stream has to run on to the middle of its junction.
+      stream = plan.stream(river, at)
+      end = river.below(at).map(below => plan.spots[below].center) else stream.end
+      <path d={Curve { ..stream, end }.path()}/>
       if river.pools[at].meeting is none { <circle cx={spot.center.x} cy={spot.center.y} r="30"/> }
     }
   </svg>

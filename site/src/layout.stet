@@ -24,9 +24,9 @@ pub const source_width = 130.0
 pub const source_height = 104.0
 
 // Between rows there has to be space for a junction's two notes, and the next one's sandbar.
-const least_row_gap = 128.0
+const room_for_signs = 68.0
 const greatest_row_gap = 200.0
-const mouth_to_shore = 92.0
+const mouth_to_shore = 84.0
 const sea_height = 46.0
 
 // Gives each spring a strip of the map, as wide as its word needs, and each junction the strips of
@@ -36,15 +36,16 @@ pub fn arrange(river: River, width: F64, height: F64) -> Layout {
   rows = rows_above(river, river.mouth())
   span = min(width - 8.0, F64(river.spring_count()) * 270.0)
   unit = span / share(river, river.mouth())
-  tile_width = min(unit, if rows > 2 { 38.0 } else { 46.0 }).floor()
+  height_per_row = height / F64(rows + 2)
+  tile_width = min(unit, (height_per_row * 0.3).clamp(30.0, 46.0)).floor()
   tile_height = max(tile_width * 1.1, 30.0).floor()
 
   narrowest = river.pools.map(pool => pool.size()).min() else panic("a river has pools")
-  roomy_scale = (height / F64(rows + 2) / 115.0).clamp(0.85, 1.35)
+  roomy_scale = (height_per_row / 125.0).clamp(0.7, 1.35)
   scale = min(roomy_scale, (F64(narrowest) + 1.4) * unit / source_width)
   above = source_height * scale + tile_height / 2.0 + 14.0
   spare = height - above - mouth_to_shore - sea_height
-  row_gap = (spare / F64(max(rows, 1))).clamp(least_row_gap, greatest_row_gap)
+  row_gap = (spare / F64(max(rows, 1))).clamp(tile_height + room_for_signs, greatest_row_gap)
   slack = max(spare - row_gap * F64(rows), 0.0)
   top = above + slack * 0.6
   shore = top + row_gap * F64(rows) + mouth_to_shore + slack * 0.15

@@ -49,10 +49,15 @@ const namesakes: List<Text> = [
 
 const waterways: List<Text> = ["Brook", "Beck", "Creek", "Water", "Burn", "Run", "Reach"]
 
+const months: List<Text> = [
+  "January", "February", "March", "April", "May", "June", "July", "August", "September", "October",
+  "November", "December",
+]
+
 pub fn Trip.name(self) -> Text {
   match self {
     :charted(index) => "{index + 1}. {atlas.entries[index].name}"
-    :daily(date) => "The river of {date}"
+    :daily(date) => "{date.day} {months[date.month - 1]} {date.year}"
     :uncharted(river) => {
       total = notation.write(river).bytes.sum(byte => Int(byte))
       "{namesakes[total % namesakes.size]} {waterways[total % waterways.size]}"
@@ -63,7 +68,7 @@ pub fn Trip.name(self) -> Text {
 pub fn Trip.caption(self) -> Text {
   match self {
     :charted(index) => atlas.entries[index].caption
-    :daily(_) => "Everyone gets the same river on the same day."
+    :daily(_) => "The river of the day, which is the same for everyone."
     :uncharted(_) => "An uncharted river. Where streams meet, all their letters make one word."
   }
 }

@@ -12,7 +12,7 @@ test "the atlas is numbered from 1" {
 test "each day has its own river" {
   today = from_query(none, "2027-01-08", none) else panic("it's a date")
   tomorrow = from_query(none, "2027-01-09", none) else panic("it's a date")
-  expect today.river() != tomorrow.river()
+  expect today.river() != tomorrow.river() and today.name() == "8 January 2027"
   expect from_query(none, "2027-02-30", none) is none
 }
 
