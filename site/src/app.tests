@@ -50,3 +50,18 @@ test "keys pressed while the help is open don't reach the river" {
   tab.press("t")
   expect tab.value("Junction 1") == "t"
 }
+
+test "the duck sets out and the whale surfaces only when there's water for them" {
+  tab = open_tab("/?river=3")
+  tab.set_frame_rate(10)
+  in_bath = tab.attribute(css("#duck"), "transform")
+  tab.type("Spring 2", "owe")
+  wait(3s)
+  expect tab.attribute(css("#duck"), "transform") == in_bath and tab.count(css("#whale")) == 0
+  tab.type("Spring 1", "dam")
+  wait(3s)
+  expect tab.attribute(css("#duck"), "transform") != in_bath and tab.count(css("#whale")) == 1
+  tab.click("Start over")
+  wait(3s)
+  expect tab.attribute(css("#duck"), "transform") == in_bath and tab.count(css("#whale")) == 0
+}

@@ -1,6 +1,7 @@
 // The map: streams drawn in SVG, with the pools' tiles laid over them in HTML.
 import ./attempt { Attempt }
 import ./duck { Duck }
+import ./finale { Rainbow, Whale }
 import ./flow { Flow }
 import ./layout { Layout }
 import ./pool { PoolTiles }
@@ -12,6 +13,7 @@ pub view RiverMap(attempt: Attempt, width: F64, height: F64) {
   live river = attempt.river
   live plan = layout.arrange(@river, width, height)
   var flow = Flow(@river, sources.springs(@river, @plan)[0])
+  live has_arrived = @flow.levels[@river.mouth()] == 1.0
 
   task run_water {
     run while not @flow.is_still(attempt)
@@ -34,11 +36,14 @@ pub view RiverMap(attempt: Attempt, width: F64, height: F64) {
   >
     <svg aria-hidden="true">
       <svg x="50%">
+        if @has_arrived { <Rainbow plan={@plan}/> }
         <Land river={@river} plan={@plan}/>
         <Riverbed attempt={attempt} plan={@plan} part="bank" margin={7.0}/>
         <Beach plan={@plan}/>
         <Riverbed attempt={attempt} plan={@plan} part="bed" margin={0.0}/>
-        <Sea plan={@plan}/>
+        <Sea plan={@plan}>
+          if @has_arrived { <Whale plan={@plan}/> }
+        </Sea>
         <Water attempt={attempt} plan={@plan} flow={@flow}/>
         <Sources attempt={attempt} plan={@plan}/>
         <Duck river={@river} plan={@plan} flow={@flow}/>

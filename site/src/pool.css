@@ -31,6 +31,12 @@
 .fixed .tile { background: var(--stone); box-shadow: inset 0 -3px 0 rgb(0 0 0 / 0.3); color: #fff; }
 .unknown .tile { color: #b3301c; }
 
+.wet .tile { animation: hop 0.45s calc(var(--place) * 55ms) ease-out; }
+.unknown .tiles { animation: shake 0.3s; }
+
+@keyframes hop { 40% { translate: 0 -22%; } }
+@keyframes shake { 25% { translate: -4px; } 75% { translate: 4px; } }
+
 /* The real caret is hidden with its field, so the next tile draws one. */
 .selected .next::after {
   content: "";

@@ -30,7 +30,12 @@ pub view PoolTiles(attempt: Attempt, at: Size, spot: Spot) {
   >
     <div class="tiles" aria-hidden="true">
       for place in 0..@pool.size() {
-        <span class="tile" class.blank={place >= @word.size} class.next={place == @word.size}>
+        <span
+          class="tile"
+          style.--place="{place}"
+          class.blank={place >= @word.size}
+          class.next={place == @word.size}
+        >
           {capitals(@word).get(place) else ""}
         </span>
       }

@@ -85,8 +85,10 @@ pub view Beach(plan: Layout) {
   </g>
 }
 
-pub view Sea(plan: Layout) {
+// The children float between the shallows and the deep water.
+pub view Sea(plan: Layout, children: view()) {
   <path class="surf" d={wavy_ground(plan, plan.shore - 3.0, 120.0, 7.0, shift: 30.0)}/>
   <path class="shallows" d={wavy_ground(plan, plan.shore + 3.0, 120.0, 7.0, shift: 34.0)}/>
+  children()
   <path class="deep" d={wavy_ground(plan, plan.shore + 36.0, 120.0, 9.0)}/>
 }
