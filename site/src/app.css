@@ -26,11 +26,18 @@ nav button { background: #ffffffa8; color: inherit; }
 nav button:hover { background: #fff; }
 
 @media (width < 900px) {
-  header { grid-template: "title buttons" "heading heading" / 1fr auto; padding: 8px 12px 4px; }
+  header { grid-template: "title buttons" "heading heading" / 1fr auto; column-gap: 4px; padding: 8px 10px 4px; }
   h1 { font-size: 1rem; }
-  h1 span { display: inline; }
   h2 { font-size: 1.2rem; }
   .heading p { font-size: 0.88rem; }
+}
+
+@media (width < 360px) {
+  nav button:first-child :global(svg) { display: none; }
+}
+
+@media (420px <= width < 900px) {
+  h1 span { display: inline; }
 }
 
 @media (prefers-color-scheme: dark) {

@@ -1,4 +1,4 @@
-import test_tabs { BrowserTab, css, open_tab, wait }
+import test_tabs { BrowserTab, css, open_blank_tab, open_tab, wait }
 
 with test_tabs
 
@@ -64,4 +64,23 @@ test "the duck sets out and the whale surfaces only when there's water for them"
   tab.click("Start over")
   wait(3s)
   expect tab.attribute(css("#duck"), "transform") == in_bath and tab.count(css("#whale")) == 0
+}
+
+test "the widest river fits a small phone, and can be played by touch" {
+  set_time_limit(120s)
+  tab = open_blank_tab()
+  tab.add_touch_screen()
+  tab.resize(320, 640)
+  tab.visit("/?river=16")
+  expect not tab.overflows_horizontally(css("html"))
+  tab.tap("Spring 2")
+  tab.tap(css(".letter", text: "D"))
+  expect tab.value("Spring 2") == "d"
+}
+
+test "no run of clicks and keys breaks the page" {
+  set_time_limit(120s)
+  tab = open_tab("/?river=11")
+  tab.set_frame_rate(4)
+  tab.run_random_steps(50)
 }

@@ -64,6 +64,8 @@ button.letter:disabled { opacity: 0.25; }
 @media (width < 640px) {
   footer { min-height: 150px; }
   #advice { font-size: 0.95rem; }
-  .tray { flex-basis: 100%; gap: 4px; }
+  .tray, #score { flex-basis: 100%; }
+  .tray { gap: 4px; }
+  .controls { column-gap: 6px; }
   button.letter { width: 36px; height: 42px; }
 }

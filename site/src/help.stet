@@ -25,7 +25,7 @@ pub view Help(on.close) {
       <span class="left-over">"left over"</span>
       "."
     </p>
-    <p class="muted wide-only">
+    <p class="wide-only">
       "Type into the ringed pool. "
       <kbd>"Enter"</kbd>
       " goes to the next, the arrow keys move about, and "
