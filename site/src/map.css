@@ -18,7 +18,8 @@ path { fill: none; }
   stroke-width: 2;
   stroke-linecap: round;
   stroke-dasharray: 9 21 3 17;
-  animation: ripple 1.5s linear infinite;
+  /* Moving dashes cost a repaint in each frame, so they come to rest after two minutes. */
+  animation: ripple 1.5s linear 80;
 }
 
 @keyframes ripple { to { stroke-dashoffset: -50; } }

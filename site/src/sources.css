@@ -21,7 +21,7 @@
 .rain { stroke: var(--water); stroke-width: 2.2; }
 
 .trickle { stroke: var(--water); stroke-width: 6; }
-.sparkle { stroke: #ffffffb0; stroke-width: 2; stroke-dasharray: 4 12; animation: fall 0.5s linear infinite; }
+.sparkle { stroke: #ffffffb0; stroke-width: 2; stroke-dasharray: 4 12; animation: fall 0.5s linear 240; }
 
 @keyframes fall { to { stroke-dashoffset: -16; } }
 
