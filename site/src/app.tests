@@ -84,3 +84,26 @@ test "no run of clicks and keys breaks the page" {
   tab.set_frame_rate(4)
   tab.run_random_steps(50)
 }
+
+test "a pond fills and a source pours only for a word that flows" {
+  tab = open_tab("/?river=2")
+  tab.type("Spring 2", "rsoe")
+  wait(2s)
+  expect tab.count(css(".pond.filled")) == 1 and tab.count(css(".trickle")) == 1
+  tab.type("Spring 2", "moon")
+  wait(2s)
+  expect tab.count(css(".pond.filled")) == 2 and tab.count(css(".trickle")) == 2
+  tab.type("Spring 2", "sore")
+  wait(2s)
+  expect tab.count(css(".pond.filled")) == 3
+}
+
+test "each stream's water lies in its own bed" {
+  tab = open_tab("/?river=1")
+  tab.type("Junction 1", "pirate")
+  wait(2s)
+  for at in 0..3 {
+    bed = tab.attribute(css(".bed path:nth-of-type({at + 1})"), "d")
+    expect bed is not none and tab.attribute(css("#stream-{at}"), "d") == bed
+  }
+}
