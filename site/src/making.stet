@@ -35,6 +35,9 @@ pub fn make(grade: Grade, seed: Int) -> River {
     }
 
     plan.fix_any(plan.open_springs(), edit rng)
+
+    // A chain of long words, all of them fixed, may have left nothing to choose.
+    if plan.open_springs().size < grade.choices { continue }
     for _ in 0..grade.choices { plan.leave_to_player(plan.open_springs(), edit rng) }
     while not plan.open_pools().is_empty() { plan.fix_any(plan.open_pools(), edit rng) }
     return plan.finish()

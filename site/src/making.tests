@@ -29,3 +29,7 @@ test "a river made from a word hides it at the mouth" {
 test "no river comes from a short word, a non-word or one that won't split" {
   for word in ["", "sea", "tide", "tearip", "fuzzy"] { expect make_from(word, 1) is none }
 }
+
+test "a stream has a spring to choose, even if the first split that's found has three long words" {
+  expect make(:stream, 581).pools.count(pool => pool.is_fixed) == 3
+}
