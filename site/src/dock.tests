@@ -53,6 +53,16 @@ test "a hint that replaces a word says so" {
   expect tab.is_visible("The hint found no way to the sea with MOON.")
 }
 
+test "a hint joins up two rare words, and replaces neither" {
+  tab = open_tab("/?river=15")
+  tab.type("Spring 3", "rev")
+  tab.type("Junction 2", "verticals")
+  tab.click("Junction 1")
+  for _ in 0..5 { tab.click("Hint") }
+  expect words_shown(tab) == ["SILT", "CAT", "REV", "CARVE", "VERTICALS"]
+  expect advice_shown(tab) == "The river has reached the sea!"
+}
+
 test "the end of a river leads to the next one that's unfinished" {
   tab = open_tab("/?river=4")
   tab.type("Junction 1", "master")

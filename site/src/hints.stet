@@ -30,10 +30,7 @@ fn nearest_solution(attempt: Attempt) -> List<Text> {
   river = attempt.river
   familiar = dictionary.familiar_words()
   var solution = river.pools.map(pool => copy pool.answer)
-  var choices = river.pools.map(pool => {
-    others = familiar.filter(word => word.size == pool.size() and not pool.is_fixed)
-    [copy pool.answer] + others
-  })
+  var choices = List.filled_by(solution.size, at => choices_for(attempt, at, familiar))
 
   order = List.filled_by(solution.size, at => at).sorted_by(at => not attempt.holds_word(at))
   for at in order {
@@ -50,6 +47,17 @@ fn nearest_solution(attempt: Attempt) -> List<Text> {
   }
 
   solution
+}
+
+// The words that a hint may count on in a pool. The player's own is one of them from the start,
+// since a rare word may be the only way to keep another pool's.
+fn choices_for(attempt: Attempt, at: Size, familiar: [Text]) -> List<Text> {
+  pool = attempt.river.pools[at]
+  var choices: List<Text> = [pool.answer]
+  if pool.is_fixed { return choices }
+  choices.append(familiar.filter(word => word.size == pool.size()))
+  if attempt.holds_word(at) { choices.push(attempt.words[at]) }
+  choices
 }
 
 // Picks one of its choices for each pool, so that the water reaches the sea.

@@ -1,6 +1,7 @@
 import random
 import ./helpers { attempt_of }
 import ./making { Grade }
+import ./solutions { all_solutions, sample_rivers, stages_of }
 
 test "a hint adds one letter to what's right so far" {
   expect hint(attempt_of("pirate(TEA RIP)"), 2) == Hint { at: 2, start: "p" }
@@ -11,6 +12,36 @@ test "a hint adds one letter to what's right so far" {
 test "a hint follows the player's own word, and not the river's" {
   expect hint(attempt_of("pirate(TEA rip)", ["", "rot"]), 2) == Hint { at: 2, start: "r" }
   expect hint(attempt_of("PIRATE(tea rip)", ["art"]), 1) == Hint { at: 1, start: "p" }
+}
+
+test "two rare words are kept, though each needs the other" {
+  attempt = attempt_of("coastline(SILT ocean-t(CAT one))", ["", "", "rev", "", "verticals"])
+  expect hint(attempt, 3) == Hint { at: 3, start: "c" }
+}
+
+// Takes hints until the end, and returns the words that are then in the pools.
+fn finish_by_hints(take attempt: Attempt) -> List<Text> {
+  for _ in 0..attempt.river.pools.sum(pool => pool.size()) {
+    found = hint(attempt, 0) else break
+    expect attempt.enter(found.at, found.start)
+  }
+
+  expect attempt.reaches_sea()
+  attempt.words
+}
+
+test "hints keep the words of any solution, as long as the rest of it is familiar" {
+  set_time_limit(180s)
+  familiar = Set.of(dictionary.familiar_words())
+  for river in sample_rivers() {
+    for solution in all_solutions(river) {
+      for stage in stages_of(river, solution) {
+        if solution.any(word => not stage.words.has(word) and not familiar.has(word)) { continue }
+        finished = finish_by_hints(stage)
+        for at, word in stage.words { expect word == "" or finished[at] == word }
+      }
+    }
+  }
 }
 
 test "a word that leads nowhere is replaced" {
