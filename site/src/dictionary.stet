@@ -1,4 +1,5 @@
 // The built-in words. Each file has lower-case words with a space or a line break after each.
+part proofs/dictionary
 
 // Every word that a pool may hold, in alphabetical order.
 const accepted: Str = embed "words/accepted.txt"
@@ -10,12 +11,32 @@ const familiar: Str = embed "words/familiar.txt"
 // The list is meant to be complete up to this length. Beyond it, there are only familiar words.
 pub const longest_guess = 9
 
-// Searches the text by halves, which saves building a set of 40,000 words as the page loads.
 pub fn is_word(text: Str) -> Bool {
-  var low = 0, high = accepted.size
+  claim never panics
+  claim terminates
+
+  search(accepted, text)
+}
+
+// The lookup accepts nothing but a whole word of the list: no scrap of one, and no two together.
+// That it accepts each of them is tested, one by one.
+pub proof fn accepts_only_listed_words(text: Str) {
+  claim if is_word(text) { accepted.bytes.word_list().has(text.bytes) }
+}
+
+// Searches the text by halves, which saves building a set of 50,000 words as the page loads.
+fn search(list: Str, text: Str) -> Bool {
+  proved require ends_with_gap(list)
+  claim if result { list.bytes.word_list().has(text.bytes) }
+  claim never panics
+  claim terminates
+
+  if text.is_empty() { return false }
+  var low = 0, high = list.size
   while low < high {
-    (start, end) = word_around(low + (high - low) / 2)
-    word = accepted[start..end]
+    (start, end) = word_around(list, low + (high - low) / 2)
+    proof is_among_words(list.bytes, start, end)
+    word = list[start..end]
     if word == text { return true }
     if word < text { low = end + 1 } else { high = start }
   }
@@ -23,12 +44,17 @@ pub fn is_word(text: Str) -> Bool {
   false
 }
 
-// Returns where the accepted word at this position starts and ends. A gap counts as part of the
-// word before it.
-fn word_around(position: Int) -> (Int, Int) {
+// Returns where the word at this position starts and ends. A gap counts as part of the word before
+// it.
+fn word_around(list: Str, position: Int) -> (Int, Int) {
+  proved require ends_with_gap(list) and 0 <= position < list.size
+  claim result.0 <= position <= result.1 and is_between_gaps(list.bytes, result.0, result.1)
+  claim never panics
+  claim terminates
+
   var start = position, end = position
-  while start > 0 and not accepted[start - 1].is_space() { start -= 1 }
-  while not accepted[end].is_space() { end += 1 }
+  while start > 0 and not list[start - 1].is_space() { start -= 1 }
+  while not list[end].is_space() { end += 1 }
   (start, end)
 }
 

@@ -14,6 +14,17 @@ test "the search finds every word in the list" {
   expect accepted.words().list().filter(word => not is_word(word)) == []
 }
 
+test "the lookup agrees with a plain set on the near misses of every word" {
+  set_time_limit(120s)
+  words = accepted.words().list()
+  listed = Set.of(words.map(word => Text(word)))
+  for at, word in words {
+    next = words[(at + 1) % words.size]
+    misses: List<Text> = [word[1..], word[..word.size - 1], "{word}s", "{word} ", "{word} {next}"]
+    expect misses.filter(miss => is_word(miss) != listed.has(miss)) == []
+  }
+}
+
 test "every word is two or more plain letters" {
   for word in accepted.words() {
     expect word.size >= 2 and word.bytes.all(letter => letter is 'a'..='z')
