@@ -12,6 +12,11 @@ pub type Attempt { pub readonly river: River, pub readonly words: List<Text> }
   claim every at, pool in @river.pools { @words[at].size <= pool.size() }
 
 pub fn Attempt.new(take river: River) -> Attempt {
+  claim result.river == river
+
+  // No answer is given away.
+  claim every at, pool in river.pools { pool.is_fixed or result.words[at] == "" }
+
   words = river.pools.map(pool => if pool.is_fixed { copy pool.answer } else { Text("") })
   Attempt { river, words }
 }
@@ -38,6 +43,7 @@ pub fn Attempt.is_full(self, at: Size) -> Bool {
 
 pub fn Attempt.holds_word(self, at: Size) -> Bool {
   require at < @words.size
+  claim result == (@words[at].size == @river.pools[at].answer.size and is_word(@words[at]))
 
   @is_full(at) and is_word(@words[at])
 }

@@ -1,4 +1,5 @@
 // Sums with letters, where it matters how many there are of each, but not what order they're in.
+part proofs/letters
 
 // Returns what remains of `letters` once each of `taken` has removed one of its own kind.
 pub fn without(letters: [u8], taken: [u8]) -> List<u8> {
@@ -49,6 +50,8 @@ pub fn balance(word: [u8], left: [u8], right: [u8], sandbar: [u8]) -> Balance {
   // Nobody is told both to add a letter and to get rid of it.
   claim every letter in result.missing { not result.left_over.has(letter) }
 
+  claim is_alphabetical(result.missing) and is_alphabetical(result.left_over)
+
   brought = left + right
   needed = word + sandbar
   Balance {
@@ -57,8 +60,21 @@ pub fn balance(word: [u8], left: [u8], right: [u8], sandbar: [u8]) -> Balance {
   }
 }
 
-// Says whether `part` can be spelled from `letters`, using each of them at most once.
+pub spec fn is_alphabetical(letters: [u8]) -> Bool {
+  every at in 1..letters.size { letters[at - 1] <= letters[at] }
+}
+
+// `part` can be spelled from `letters`, using each of them at most once.
+pub spec fn is_within(part: [u8], letters: [u8]) -> Bool {
+  every letter: u8 { part.count_of(letter) <= letters.count_of(letter) }
+}
+
 pub fn can_spell(part: [u8], letters: [u8]) -> Bool {
+  claim result == is_within(part, letters)
+
+  proof sizes_follow_counts(part, letters)
+  proof counts_agree(part)
+  proof counts_agree(letters)
   part.size <= letters.size
     and part.all(letter => part.count(it => it == letter) <= letters.count(it => it == letter))
 }

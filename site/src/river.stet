@@ -2,6 +2,8 @@
 import ./dictionary { is_word }
 import ./letters { adds_up, balance }
 
+part proofs/river
+
 // The two pools that flow into a junction, and the letter on its sandbar, if it has one.
 pub data Meeting { left: Size, right: Size, sandbar: Text = "" }
 
@@ -56,6 +58,9 @@ pub fn River.of(take pools: List<Pool>) -> River? {
   River { pools }
 }
 
+// No true river is turned away.
+pub proof fn true_rivers_are_accepted(river: River) { claim River.of(river.pools) is not none }
+
 fn splits(pools: [Pool], at: Size, meeting: Meeting) -> Bool {
   require at < pools.size
   claim result == is_true_split(pools, at, meeting)
@@ -68,6 +73,12 @@ fn splits(pools: [Pool], at: Size, meeting: Meeting) -> Bool {
 pub fn River.mouth(self) -> Size { @pools.size - 1 }
 
 // Returns the junction that a pool flows into. The mouth has none.
-pub fn River.below(self, at: Int) -> Size? { @pools.find_where(pool => pool.is_fed_by(at)) }
+pub fn River.below(self, at: Int) -> Size? {
+  claim (result is none) == not (0 <= at < @pools.size - 1)
+  claim every junction, pool in @pools { pool.is_fed_by(at) == (result == junction) }
+
+  proof flows_into_one(self, at)
+  @pools.find_where(pool => pool.is_fed_by(at))
+}
 
 pub fn River.spring_count(self) -> Int { @pools.count(pool => pool.meeting is none) }
