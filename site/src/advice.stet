@@ -1,14 +1,51 @@
 // What the words around a pool say about it: which letters it can hold, and what to do next.
-import ./attempt { Attempt }
-import ./letters { can_spell, without }
+import ./attempt { Attempt, is_kept }
+import ./letters { can_spell, is_alphabetical, is_within, sizes_follow_counts, without }
+import ./river { drains_into, is_solution, streams_are_apart }
+
+part proofs/advice
 
 // The letters that a pool's word can be made of, if the other words stay. They're in alphabetical
 // order, and there may be more than the pool needs. `blocked` means that no word could fit.
 pub type Offer = letters(List<u8>) | anything | blocked
 
+pub spec fn allows(offer: Offer, word: [u8]) -> Bool {
+  match offer {
+    :letters(offered) => is_within(word, offered)
+    :anything => true
+    :blocked => false
+  }
+}
+
+// `words` is one of the river's solutions, and has the player's words in every pool but this one.
+pub spec fn fits_around(words: [Text], attempt: Attempt, at: Int) -> Bool {
+  is_solution(attempt.river, words)
+    and every other in 0..words.size { other == at or is_kept(words, attempt, other) }
+}
+
 pub fn offer(attempt: Attempt, at: Size) -> Offer {
+  require at < attempt.words.size
+
+  // It never rules out a word that could finish the river, whichever solution that's in.
+  claim every words: List<Text> {
+    if fits_around(words, attempt, at) { allows(result, words[at].bytes) }
+  }
+
+  // The order gives nothing away.
+  claim if result is :letters(offered) { is_alphabetical(offered) }
+
   size = attempt.river.pools[at].size()
   arriving = brought_to(attempt, at)
+  prove every words: List<Text> {
+    if fits_around(words, attempt, at) {
+      is_within(arriving, words[at].bytes)
+        and arriving.size <= size
+        and (arriving.size < size or is_within(words[at].bytes, arriving))
+    }
+  } by {
+    sizes_follow_counts(arriving, words[at].bytes)
+  }
+
   if arriving.size > size { return :blocked }
   if arriving.size == size { return :letters(arriving.sorted()) }
   wanted_from(attempt, at)
@@ -16,18 +53,39 @@ pub fn offer(attempt: Attempt, at: Size) -> Offer {
 
 // The letters that are sure to arrive at a junction, from the words upstream of it.
 fn brought_to(attempt: Attempt, at: Size) -> List<u8> {
+  require at < attempt.words.size
+  claim every words: List<Text> {
+    if fits_upstream(words, attempt, at) { is_within(result, words[at].bytes) }
+  }
+
   meeting = attempt.river.pools[at].meeting else return []
+  proof streams_are_apart(attempt.river, at, meeting)
   without(carried_by(attempt, meeting.left) + carried_by(attempt, meeting.right), meeting.sandbar)
 }
 
 fn carried_by(attempt: Attempt, at: Size) -> List<u8> {
+  require at < attempt.words.size
+  claim every words: List<Text> {
+    if fits_upstream(words, attempt, at) and is_kept(words, attempt, at) {
+      is_within(result, words[at].bytes)
+    }
+  }
+
   if attempt.holds_word(at) { attempt.words[at].bytes } else { brought_to(attempt, at) }
 }
 
 // The letters that the nearest word downstream needs, and that no other stream is bringing it.
 fn wanted_from(attempt: Attempt, at: Size) -> Offer {
+  require at < attempt.words.size
+  claim every words: List<Text> {
+    if fits_elsewhere(words, attempt, at) { allows(result, words[at].bytes) }
+  }
+
+  claim if result is :letters(offered) { is_alphabetical(offered) }
+
   below = attempt.river.below(at) else return :anything
   meeting = attempt.river.pools[below].meeting else panic("only a junction is below a pool")
+  proof streams_are_apart(attempt.river, below, meeting)
   downstream: Offer = if attempt.holds_word(below) {
     :letters(attempt.words[below].bytes)
   } else {
@@ -62,6 +120,11 @@ pub fn sentence(attempt: Attempt, at: Size) -> Text {
 }
 
 fn fits_downstream(attempt: Attempt, at: Size) -> Bool {
+  require at < attempt.words.size
+  claim every words: List<Text> {
+    if fits_around(words, attempt, at) and words[at] == attempt.words[at] { result }
+  }
+
   match wanted_from(attempt, at) {
     :letters(wanted) => can_spell(attempt.words[at], wanted)
     :anything => true
@@ -74,13 +137,22 @@ fn is_fed(attempt: Attempt, at: Size) -> Bool {
   attempt.is_wet(meeting.left) and attempt.is_wet(meeting.right)
 }
 
+const nothing_fits = "Nothing can fit here until one of your other words changes."
+
 fn prompt(attempt: Attempt, at: Size) -> Text {
+  require at < attempt.words.size
+
+  // Nobody is told to give up words that could still finish the river.
+  claim every words: List<Text> {
+    if fits_around(words, attempt, at) { result != nothing_fits }
+  }
+
   size = attempt.river.pools[at].size()
   match offer(attempt, at) {
     :letters(offered) if offered.size == size => "Rearrange these {size} letters into a word."
     :letters(_) => "Choose {size} of these letters that make a word."
     :anything => "Think of a word of {size} letters that will suit the streams around it."
-    :blocked => "Nothing can fit here until one of your other words changes."
+    :blocked => nothing_fits
   }
 }
 

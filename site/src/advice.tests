@@ -1,5 +1,6 @@
 import ./helpers { attempt_of }
 import ./making { Grade }
+import ./solutions { all_solutions, sample_rivers, stages_of }
 
 const operation = "OPERATION-s(pirate(TEA rip) soon)"
 
@@ -41,6 +42,38 @@ test "an offer never rules out a word that reaches the sea" (grade: Grade, seed:
   for at, pool in pools {
     expect offer(attempt, at) is not :blocked
     if offer(attempt, at) is :letters(found) { expect can_spell(pool.answer, found) }
+  }
+}
+
+test "on the way to any solution, its letters are offered and the advice never objects" {
+  set_time_limit(120s)
+  for river in sample_rivers() {
+    for solution in all_solutions(river) {
+      for stage in stages_of(river, solution) {
+        for at, word in solution {
+          expect offer(stage, at) is not :blocked
+          if offer(stage, at) is :letters(found) { expect can_spell(word, found) }
+          advice = sentence(stage, at)
+          expect advice != nothing_fits and not advice.contains(", but")
+        }
+      }
+    }
+  }
+}
+
+test "the last pool to fill is offered just its own letters, whatever is in it now" {
+  set_time_limit(120s)
+  for river in sample_rivers() {
+    for solution in all_solutions(river) {
+      finished = stages_of(river, solution).last() else panic("there's always one")
+      for at, word in solution {
+        var attempt = copy finished
+        for wrong in ["", "zoo", "jazz", "fuzzy"] {
+          attempt.enter(at, wrong)
+          expect offered(attempt, at) == word.bytes.sorted().utf8_lossy()
+        }
+      }
+    }
   }
 }
 

@@ -48,6 +48,13 @@ pub fn Attempt.holds_word(self, at: Size) -> Bool {
   @is_full(at) and is_word(@words[at])
 }
 
+// If the player has a word in this pool, `words` has the same one there.
+pub spec fn is_kept(words: [Text], attempt: Attempt, at: Int) -> Bool {
+  require 0 <= at < words.size == attempt.words.size
+
+  not attempt.holds_word(at) or words[at] == attempt.words[at]
+}
+
 // Compares a junction with its tributaries as they stand, finished or not. A spring has no balance.
 pub fn Attempt.balance_at(self, at: Size) -> Balance? {
   require at < @words.size

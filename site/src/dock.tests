@@ -22,6 +22,29 @@ test "a word can be spelled from the tray, and taken back" {
   expect words_shown(tab)[1] == "TO" and spent(tab) == "OT"
 }
 
+test "a solution that isn't the river's own can be tapped in from the tray" {
+  tab = open_tab("/?river=15")
+  tab.type("Junction 2", "verticals")
+  for (pool, offered, word) in [("Junction 1", "ACERV", "CRAVE"), ("Spring 3", "ERV", "REV")] {
+    tab.click(pool)
+    expect tray(tab) == offered
+    for letter in word.chars { tab.click(css(".letter", text: "{letter}")) }
+  }
+
+  expect advice_shown(tab) == "The river has reached the sea!"
+}
+
+test "when nothing can fit there's no tray, until the word in the way is changed" {
+  tab = open_tab("/?river=3")
+  tab.type("Spring 1", "zoo")
+  tab.click("Spring 2")
+  expect advice_shown(tab) == "Nothing can fit here until one of your other words changes."
+  expect tray(tab) == ""
+  tab.type("Spring 1", "mow")
+  tab.click("Spring 2")
+  expect tray(tab) == "ADE"
+}
+
 test "shuffling changes only the order of the letters" {
   tab = open_tab("/?river=11")
   tab.click("Spring 2")

@@ -1,6 +1,7 @@
 // What a player can count on, given the rule for where the water flows. None of this code runs.
 import ./attempt { Attempt, flows }
 import ./dictionary { is_word }
+import ./river { is_solution }
 
 // Every river can be finished, by entering the words that it was made from.
 pub proof fn answers_reach_the_sea(attempt: Attempt) {
@@ -15,6 +16,21 @@ pub proof fn no_pool_is_skipped(attempt: Attempt, at: Size) {
   decreases attempt.words.size - at
 
   if attempt.river.below(at) is some(junction) { no_pool_is_skipped(attempt, junction) }
+}
+
+// The solutions that the advice and the hints are judged by are just the ways to win.
+pub proof fn solutions_are_what_win(attempt: Attempt) {
+  claim flows(attempt, attempt.words.size - 1) == is_solution(attempt.river, attempt.words)
+
+  if flows(attempt, attempt.words.size - 1) {
+    prove every at in 0..attempt.words.size { flows(attempt, at) } by {
+      no_pool_is_skipped(attempt, at)
+    }
+  }
+
+  if is_solution(attempt.river, attempt.words) {
+    prove every at in 0..attempt.words.size { flows(attempt, at) }
+  }
 }
 
 // The letters that rise from all the springs upstream of a pool.

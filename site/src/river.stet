@@ -81,4 +81,30 @@ pub fn River.below(self, at: Int) -> Size? {
   @pools.find_where(pool => pool.is_fed_by(at))
 }
 
+// Water from one pool passes through `target`, or it's that pool itself.
+pub spec fn drains_into(river: River, at: Int, target: Int) -> Bool {
+  decreases target - at
+  claim if result { at <= target }
+
+  if at >= target { return at == target }
+  river.pools.find_where(pool => pool.is_fed_by(at)) is some(next)
+    and at < next <= target
+    and drains_into(river, next, target)
+}
+
+// A word for each pool that gets the water to the sea. It needn't be the river's own answer.
+pub spec fn is_solution(river: River, words: [Text]) -> Bool {
+  words.size == river.pools.size and every at in 0..words.size { suits(river, words, at) }
+}
+
+pub spec fn suits(river: River, words: [Text], at: Int) -> Bool {
+  require words.size == river.pools.size and 0 <= at < words.size
+
+  (pool, word) = (river.pools[at], words[at])
+  if word.size != pool.size() or not is_word(word) { return false }
+  if pool.is_fixed and word != pool.answer { return false }
+  meeting = pool.meeting else return true
+  adds_up(word, words[meeting.left], words[meeting.right], meeting.sandbar)
+}
+
 pub fn River.spring_count(self) -> Int { @pools.count(pool => pool.meeting is none) }

@@ -16,3 +16,32 @@ proof fn flows_into_one(river: River, at: Int) {
     count_join(river.pools[..second], river.pools[second..], pool => pool.is_fed_by(at))
   }
 }
+
+// All that drains into either of a junction's streams drains into it, and nothing into both.
+pub proof fn streams_are_apart(river: River, junction: Int, meeting: Meeting) {
+  require 0 <= junction < river.pools.size and river.pools[junction].meeting == meeting
+  claim every at in 0..river.pools.size {
+    (by_left, by_right) =
+      (drains_into(river, at, meeting.left), drains_into(river, at, meeting.right))
+    not (by_left and by_right)
+      and drains_into(river, at, junction) == (at == junction or by_left or by_right)
+  } by {
+    takes_one_stream(river, junction, meeting, at)
+  }
+}
+
+proof fn takes_one_stream(river: River, junction: Int, meeting: Meeting, at: Int) {
+  require 0 <= junction < river.pools.size and river.pools[junction].meeting == meeting
+  require 0 <= at < river.pools.size
+  claim not (drains_into(river, at, meeting.left) and drains_into(river, at, meeting.right))
+  claim drains_into(river, at, junction)
+    == (at == junction
+      or drains_into(river, at, meeting.left)
+      or drains_into(river, at, meeting.right))
+  decreases river.pools.size - at
+
+  flows_into_one(river, at)
+  if river.pools.find_where(pool => pool.is_fed_by(at)) is some(next) {
+    takes_one_stream(river, junction, meeting, next)
+  }
+}
