@@ -6,7 +6,8 @@ const accepted: Str = embed "words/accepted.txt"
 
 // The everyday words among them. Rivers and hints are made of these alone, so that nobody needs a
 // rare word to finish.
-const familiar: Str = embed "words/familiar.txt"
+const familiar = Selection(familiar_text)
+const familiar_text: Str = embed "words/familiar.txt"
 
 // The list is meant to be complete up to this length. Beyond it, there are only familiar words.
 pub const longest_guess = 9
@@ -58,4 +59,41 @@ fn word_around(list: Str, position: Int) -> (Int, Int) {
   (start, end)
 }
 
-pub fn familiar_words() -> List<Text> { familiar.words().list().map(word => Text(word)) }
+pub spec fn is_familiar(text: Str) -> Bool {
+  opaque
+
+  familiar.has(text)
+}
+
+pub fn familiar_words() -> List<Text> {
+  claim every text: Text { result.has(text) == is_familiar(text) }
+  claim every word in result { is_word(word) }
+
+  familiar.words()
+}
+
+// Some of the accepted words. The build stops if a constant one has any other.
+type Selection { list: Str }
+  claim every text: Text {
+    if @list.bytes.word_list().has(text.bytes) { is_word(text) }
+  }
+
+fn Selection.new(list: Str) -> Selection {
+  if not split_up(list).all(word => is_word(word)) { panic("a word isn't in the accepted list") }
+  Selection { list }
+}
+
+spec fn Selection.has(self, text: Str) -> Bool { @list.bytes.word_list().has(text.bytes) }
+
+fn Selection.words(self) -> List<Text> {
+  claim every text: Text { result.has(text) == @has(text) }
+  claim every word in result { is_word(word) }
+
+  split_up(@list)
+}
+
+fn split_up(list: Str) -> List<Text> {
+  claim every text: Text { result.has(text) == list.bytes.word_list().has(text.bytes) }
+
+  list.words().list().map(word => Text(word))
+}

@@ -44,6 +44,24 @@ test "hints keep the words of any solution, as long as the rest of it is familia
   }
 }
 
+test "hints keep every letter of a familiar solution that's partly typed" (seed: u16) {
+  set_time_limit(180s)
+  var rng = random.new(seed)
+  river = rng.choice(sample_rivers()) else panic("there are some")
+  familiar = Set.of(dictionary.familiar_words())
+  solutions = all_solutions(river).filter(words => words.all(word => familiar.has(word)))
+  solution = rng.choice(solutions) else panic("the river's own answers are familiar")
+  var attempt = Attempt(river)
+  for at, word in solution { attempt.enter(at, word[..rng.between(0, word.size)]) }
+  finished = finish_by_hints(attempt)
+  for at, start in attempt.words { expect finished[at].starts_with(start) }
+}
+
+test "of two words that clash, the first is kept, and a whole word comes before a start" {
+  expect finish_by_hints(attempt_of("MEADOW(dam owe)", ["mad", "mow"]))[0] == "mad"
+  expect finish_by_hints(attempt_of("MEADOW(dam owe)", ["mo", "mad"]))[1] == "mad"
+}
+
 test "a word that leads nowhere is replaced" {
   expect hint(attempt_of("PIRATE(tea RIP)", ["zoo"]), 0) == Hint { at: 0, start: "t" }
 }

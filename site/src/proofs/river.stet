@@ -1,6 +1,6 @@
 part of river
 
-proof fn flows_into_one(river: River, at: Int) {
+pub proof fn flows_into_one(river: River, at: Int) {
   claim (0 <= at < river.pools.size - 1) == river.pools.any(pool => pool.is_fed_by(at))
   claim every second, later in river.pools {
     every first in 0..second {
@@ -43,5 +43,29 @@ proof fn takes_one_stream(river: River, junction: Int, meeting: Meeting, at: Int
   flows_into_one(river, at)
   if river.pools.find_where(pool => pool.is_fed_by(at)) is some(next) {
     takes_one_stream(river, junction, meeting, next)
+  }
+}
+
+pub proof fn all_drain_into_the_mouth(river: River) {
+  claim every at in 0..river.pools.size { drains_into(river, at, river.pools.size - 1) } by {
+    drains_into_the_mouth(river, at)
+  }
+}
+
+proof fn drains_into_the_mouth(river: River, at: Int) {
+  require 0 <= at < river.pools.size
+  claim drains_into(river, at, river.pools.size - 1)
+  decreases river.pools.size - at
+
+  flows_into_one(river, at)
+  if river.pools.find_where(pool => pool.is_fed_by(at)) is some(next) {
+    drains_into_the_mouth(river, next)
+  }
+}
+
+pub proof fn only_a_junction_is_fed(river: River, target: Int) {
+  require 0 <= target < river.pools.size
+  claim if river.pools[target].meeting is none {
+    every at in 0..river.pools.size { at == target or not drains_into(river, at, target) }
   }
 }
