@@ -1,8 +1,11 @@
 // The built-in words. Each file has lower-case words with a space or a line break after each.
+import ./letters { is_plain }
+
 part proofs/dictionary
 
 // Every word that a pool may hold, in alphabetical order.
-const accepted: Str = embed "words/accepted.txt"
+const accepted = WordList(accepted_text)
+const accepted_text: Str = embed "words/accepted.txt"
 
 // The everyday words among them. Rivers and hints are made of these alone, so that nobody needs a
 // rare word to finish.
@@ -16,19 +19,38 @@ pub fn is_word(text: Str) -> Bool {
   claim never panics
   claim terminates
 
-  search(accepted, text)
+  search(accepted.text, text)
 }
 
 // The lookup accepts nothing but a whole word of the list: no scrap of one, and no two together.
 // That it accepts each of them is tested, one by one.
 pub proof fn accepts_only_listed_words(text: Str) {
-  claim if is_word(text) { accepted.bytes.word_list().has(text.bytes) }
+  claim if is_word(text) { accepted.text.bytes.word_list().has(text.bytes) }
+}
+
+pub proof fn words_are_plain(text: Str) {
+  claim if is_word(text) { text.size > 0 and is_plain(text.bytes) }
+}
+
+// Lower-case words, each with a gap after it. The build stops if a constant one has anything else.
+type WordList { text: Str }
+  claim ends_with_gap(@text) and has_plain_words(@text)
+
+fn WordList.new(text: Str) -> WordList {
+  claim result.text == text
+
+  if not text.ends_with("\n") or not text.bytes.all(byte => byte is 'a'..='z' or byte.is_space()) {
+    panic("the word list isn't in lower case with a line break at its end")
+  }
+
+  WordList { text }
 }
 
 // Searches the text by halves, which saves building a set of 50,000 words as the page loads.
 fn search(list: Str, text: Str) -> Bool {
   proved require ends_with_gap(list)
   claim if result { list.bytes.word_list().has(text.bytes) }
+  claim if result and has_plain_words(list) { text.size > 0 and is_plain(text.bytes) }
   claim never panics
   claim terminates
 
@@ -79,6 +101,8 @@ type Selection { list: Str }
   }
 
 fn Selection.new(list: Str) -> Selection {
+  claim result.list == list
+
   if not split_up(list).all(word => is_word(word)) { panic("a word isn't in the accepted list") }
   Selection { list }
 }

@@ -11,12 +11,12 @@ test "scraps, abbreviations and names aren't words" {
 }
 
 test "the search finds every word in the list" {
-  expect accepted.words().list().filter(word => not is_word(word)) == []
+  expect accepted_text.words().list().filter(word => not is_word(word)) == []
 }
 
 test "the lookup agrees with a plain set on the near misses of every word" {
   set_time_limit(120s)
-  words = accepted.words().list()
+  words = accepted_text.words().list()
   listed = Set.of(words.map(word => Text(word)))
   for at, word in words {
     next = words[(at + 1) % words.size]
@@ -26,7 +26,7 @@ test "the lookup agrees with a plain set on the near misses of every word" {
 }
 
 test "every word is two or more plain letters" {
-  for word in accepted.words() {
+  for word in accepted_text.words() {
     expect word.size >= 2 and word.bytes.all(letter => letter is 'a'..='z')
   }
 }

@@ -79,8 +79,15 @@ pub fn can_spell(part: [u8], letters: [u8]) -> Bool {
     and part.all(letter => part.count(it => it == letter) <= letters.count(it => it == letter))
 }
 
+pub spec fn is_plain(text: [u8]) -> Bool {
+  every byte in text { byte is 'a'..='z' }
+}
+
 // Returns the letters from A to Z in some text, in lower case.
 pub fn typed(text: Str) -> Text {
+  claim is_plain(result.bytes)
+  claim if is_plain(text.bytes) { result == text }
+
   text.bytes.lower_ascii().filter(byte => byte is 'a'..='z').utf8_lossy()
 }
 

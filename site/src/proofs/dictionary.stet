@@ -2,6 +2,10 @@ part of dictionary
 
 spec fn ends_with_gap(list: Str) -> Bool { list.size > 0 and list[list.size - 1].is_space() }
 
+spec fn has_plain_words(list: Str) -> Bool {
+  every byte in list.bytes { byte is 'a'..='z' or byte.is_space() }
+}
+
 // The bytes from `start` to `end` have no gap among them, and one on each side, except at the top.
 spec fn is_between_gaps(list: [u8], start: Int, end: Int) -> Bool {
   0 <= start <= end < list.size
