@@ -1,4 +1,8 @@
-import test_tabs { css, open_tab, role }
+import json
+import random
+import test_tabs { BrowserTab, css, open_tab, role }
+import ./helpers { river_of }
+import ./logbook { Progress }
 import ./reading { advice_shown, words_shown }
 
 with test_tabs
@@ -28,6 +32,70 @@ test "two tabs on one river keep each other's words" {
   second.type("Spring 2", "woe")
   expect words_shown(first) == ["MAD", "WOE", "MEADOW"]
   expect advice_shown(second) == "The river has reached the sea!"
+}
+
+// The second and third differ only in a fixed word.
+table Place | address: Str                 | written: Str {
+  gutter    | "/?river=2"                  | "SEAPORT(TAP rose)"
+  plughole  | "/?river=1"                  | "pirate(TEA RIP)"
+  linked    | "/?map=cGlyYXRlKFRFQSByaXAp" | "pirate(TEA rip)"
+}
+
+type Move = visit(Place) | solve | mistype | hint | start_over | reload
+
+const moves: List<Move> =
+  Place.all.map(place => Move.visit(place)) + [:solve, :mistype, :hint, :hint, :start_over, :reload]
+
+fn saved_progress(tab: BrowserTab, place: Place) -> Progress {
+  text = tab.stored(:local, "logbook") else return Progress {}
+  (json.try_decode<Logbook>(text) else panic("it's unreadable")).progress(river_of(place.written))
+}
+
+fn make_move(tab: BrowserTab, place: Place, move: Move) {
+  match move {
+    :visit(_) => tab.visit(place.address)
+    :solve => for at, pool in river_of(place.written).pools {
+      if not pool.is_fixed { tab.type(css("#field-{at}"), pool.answer) }
+    }
+    :mistype => tab.type(css(if place == :gutter { "#field-1" } else { "#field-2" }), "moon")
+    :hint => if tab.is_visible("Hint") { tab.click("Hint") }
+    :start_over => if not tab.is_disabled("Start over") { tab.click("Start over") }
+    :reload => tab.reload()
+  }
+}
+
+test "in two tabs, a move changes only its own river, and only the sea finishes one" {
+  set_time_limit(180s)
+  var rng = random.new(each(0..8)), places = [Place.plughole, :linked]
+  tabs = [open_tab(places[0].address), open_tab(places[1].address)]
+  for _ in 0..30 {
+    (side, move) = (rng.below(2), moves[rng.below(moves.size)])
+    tab = tabs[side]
+    before = Place.all.map(place => saved_progress(tab, place))
+    if move is :visit(place) { places[side] = place }
+    here = places[side]
+    make_move(tab, here, move)
+    is_at_sea = advice_shown(tab) == "The river has reached the sea!"
+    if move == :solve { expect is_at_sea }
+    for place in Place.all {
+      (was, now) = (before[Int(place)], saved_progress(tab, place))
+      if place != here or move is :visit(_) | :reload { expect now == was }
+      expect now.has_reached_sea == (was.has_reached_sea or (place == here and is_at_sea))
+    }
+  }
+}
+
+test "undoing a fresh start from another river puts the words back where they were" {
+  tab = open_tab("/?river=3")
+  tab.type("Spring 1", "woe")
+  tab.click("Start over")
+  tab.click("Rivers")
+  tab.click("2. Gutter Beck")
+  tab.type("Spring 2", "ro")
+  tab.click("Undo")
+  expect words_shown(tab) == ["TAP", "RO", "SEAPORT"]
+  tab.back()
+  expect words_shown(tab) == ["WOE", "", "MEADOW"]
 }
 
 test "the game can be played when nothing can be saved" {

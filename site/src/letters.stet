@@ -83,10 +83,18 @@ pub spec fn is_plain(text: [u8]) -> Bool {
   every byte in text { byte is 'a'..='z' }
 }
 
-// Returns the letters from A to Z in some text, in lower case.
+// The letters from A to Z in some text, in lower case.
+pub spec fn letters_in(text: [u8]) -> [u8] {
+  opaque
+
+  claim is_plain(result)
+  claim if is_plain(text) { result == text }
+
+  text.lower_ascii().filter(byte => 'a' <= byte <= 'z')
+}
+
 pub fn typed(text: Str) -> Text {
-  claim is_plain(result.bytes)
-  claim if is_plain(text.bytes) { result == text }
+  claim result.bytes == letters_in(text.bytes)
 
   text.bytes.lower_ascii().filter(byte => byte is 'a'..='z').utf8_lossy()
 }

@@ -2,10 +2,12 @@
 import json { Json }
 import ./atlas
 import ./attempt { Attempt }
+import ./dictionary { words_are_plain }
 import ./hints { Hint }
-import ./letters
-import ./notation
-import ./river { River }
+import ./letters { is_plain, letters_in }
+import ./notation { is_same_puzzle, written }
+import ./promises { solutions_are_what_win }
+import ./river { River, is_solution }
 
 // `has_reached_sea` stays true once it's been earned, whatever happens to the words.
 pub data Progress { words: List<Text> = [], hints: Int = 0, has_reached_sea: Bool = false }
@@ -13,17 +15,71 @@ pub Progress is Json
 
 // The key is the river's notation, so that saved words can never land in a different puzzle.
 pub type Logbook { rivers: Map<Text, Progress> = Map() }
+  claim every method { stay_finished(old self, self) }
+  claim every method { are_finished_fairly(old self, self) }
+
 pub Logbook is Json
 
-pub fn Logbook.new() -> Logbook { Logbook {} }
+spec fn is_finished(log: Logbook, key: Text) -> Bool {
+  log.rivers.get(key) is some(progress) and progress.has_reached_sea
+}
+
+// A finished river stays finished.
+spec fn stay_finished(before: Logbook, after: Logbook) -> Bool {
+  every key: Text {
+    if is_finished(before, key) { is_finished(after, key) }
+  }
+}
+
+// A river is only marked as finished along with words that take its water to the sea.
+spec fn are_finished_fairly(before: Logbook, after: Logbook) -> Bool {
+  every key, progress in after.rivers {
+    if progress.has_reached_sea and not is_finished(before, key) {
+      any river: River {
+        written(river) == key.bytes and is_solution(river, progress.words)
+      }
+    }
+  }
+}
+
+// The progress on every other puzzle is as it was.
+spec fn changes_only(before: Logbook, after: Logbook, river: River) -> Bool {
+  every other: River {
+    is_same_puzzle(river, river.pools.size - 1, other, other.pools.size - 1) or every key: Text {
+      if key.bytes == written(other) { after.rivers.get(key) == before.rivers.get(key) }
+    }
+  }
+}
+
+pub fn Logbook.new() -> Logbook {
+  claim result.rivers.size == 0
+
+  Logbook {}
+}
 
 pub fn Logbook.progress(self, river: River) -> Progress {
+  claim every key: Text {
+    if key.bytes == written(river) { result == (@rivers.get(key) else Progress {}) }
+  }
+
   @rivers.get(notation.write(river)) else Progress {}
 }
 
 // Saved words are entered as if they'd just been typed, since anyone may have edited them.
 pub fn Logbook.attempt(self, river: River) -> Attempt {
+  spec saved = @progress(river).words
+  claim result.river == river
+  claim every word in result.words { is_plain(word.bytes) }
+  claim every at, pool in river.pools {
+    word = if at < saved.size { letters_in(saved[at].bytes) } else { [] }
+    pool.is_fixed or result.words[at].bytes == if word.size <= pool.size() { word } else { [] }
+  }
+
   var attempt = Attempt(river)
+  prove every pool in river.pools { is_plain(pool.answer.bytes) } by {
+    words_are_plain(pool.answer)
+  }
+
   for at, word in @progress(river).words {
     if at < river.pools.size { attempt.enter(at, letters.typed(word)) }
   }
@@ -33,20 +89,46 @@ pub fn Logbook.attempt(self, river: River) -> Attempt {
 
 // Keeps as many of the typed letters as fit in the pool.
 pub fn Logbook.enter(edit self, river: River, at: Size, typed: Str) {
+  require at < river.pools.size
+  claim changes_only(old self, self, river)
+  claim @progress(river).hints == old @progress(river).hints
+  claim if river.pools[at].is_fixed {
+    identical(self, old self)
+  } else {
+    @progress(river).has_reached_sea
+      == (old @progress(river).has_reached_sea or @attempt(river).reaches_sea())
+  }
+
+  claim if not river.pools[at].is_fixed {
+    @attempt(river).words == old @attempt(river).words
+      .with_item_at(at, letters.typed(typed).first_bytes(river.pools[at].size()))
+  }
+
   var attempt = @attempt(river)
   if not attempt.enter(at, letters.typed(typed).first_bytes(river.pools[at].size())) { return }
   edit progress = @rivers.get_or_insert(notation.write(river), Progress {})
   progress.words = attempt.words
+  proof solutions_are_what_win(attempt)
   if attempt.reaches_sea() { progress.has_reached_sea = true }
 }
 
 pub fn Logbook.take_hint(edit self, river: River, hint: Hint) {
+  require hint.at < river.pools.size
+  claim changes_only(old self, self, river)
+  claim @progress(river).hints == old @progress(river).hints + 1
+  claim every at, word in @attempt(river).words {
+    at == hint.at or word == (old self).attempt(river).words[at]
+  }
+
   @enter(river, hint.at, hint.start)
   @rivers.get_or_insert(notation.write(river), Progress {}).hints += 1
 }
 
 // Replaces the words and the count of hints, as when the player starts over or undoes that.
 pub fn Logbook.rewind(edit self, river: River, words: [Text], hint_count: Int) {
+  claim changes_only(old self, self, river)
+  claim @progress(river) == Progress { ..old @progress(river), words, hints: hint_count }
+
   edit progress = @rivers.get_or_insert(notation.write(river), Progress {})
   progress.words = words
   progress.hints = hint_count

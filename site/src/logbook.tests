@@ -19,6 +19,20 @@ test "a river that has reached the sea stays finished" {
   expect log.next_unfinished(start: 5) == 5
 }
 
+test "the next unfinished river is found from anywhere, until there's none left" {
+  var log = Logbook()
+  for index, entry in atlas.entries {
+    for start in 0..=atlas.entries.size {
+      expect log.next_unfinished(start: start)
+        == if index <= start < atlas.entries.size { start } else { index }
+    }
+
+    for at, pool in entry.river.pools { log.enter(entry.river, at, pool.answer) }
+  }
+
+  expect log.next_unfinished() is none
+}
+
 test "saved words that were tampered with can't break the rules" {
   words: List<Text> = ["eat", "ripe", "Pi-é", "extra"]
   var log = Logbook()

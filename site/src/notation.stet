@@ -63,6 +63,7 @@ pub spec fn is_same_puzzle(river: River, at: Int, other: River, other_at: Int) -
 
 // Progress is filed under a river's notation, so no two puzzles may share one.
 pub proof fn notations_differ(river: River, other: River) {
+  about written(river), written(other)
   claim if written(river) == written(other) {
     is_same_puzzle(river, river.pools.size - 1, other, other.pools.size - 1)
   }
