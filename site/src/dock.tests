@@ -1,4 +1,7 @@
+import json
 import test_tabs { BrowserTab, css, open_tab }
+import ./atlas
+import ./logbook { Logbook }
 import ./reading { advice_shown, words_shown }
 
 with test_tabs
@@ -101,6 +104,22 @@ test "the end of a river leads to the next one that's unfinished" {
   expect tab.texts(css("h2")) == ["5. Teapot Rill"]
   tab.press("s")
   expect words_shown(tab) == ["PAN", "RED", "S", "", "SANDPIPER"]
+}
+
+test "after the last unfinished river of the atlas comes an uncharted one" {
+  var log = Logbook()
+  for entry in atlas.entries[1..] {
+    for at, pool in entry.river.pools { log.enter(entry.river, at, pool.answer) }
+  }
+
+  tab = open_tab("/")
+  tab.store(:local, "logbook", json.encode(log))
+  tab.visit("/?river=16")
+  tab.click("Next river")
+  expect tab.address() == "/?river=1"
+  tab.type("Junction 1", "pirate")
+  tab.click("Next river")
+  expect tab.address().starts_with("/?map=") and words_shown(tab).size == 7
 }
 
 test "starting over can be undone" {

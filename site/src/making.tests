@@ -1,5 +1,6 @@
 import ./attempt { Attempt }
 import ./notation
+import ./trip { Trip, from_query }
 
 test "a river has its grade's shape, and leaves something to do" (grade: Grade, seed: u32) {
   set_time_limit(120s)
@@ -10,6 +11,8 @@ test "a river has its grade's shape, and leaves something to do" (grade: Grade, 
   expect river.pools.count(pool => pool.is_fixed) == grade.springs - grade.choices
   expect river.pools.any(pool => pool.is_fixed and pool.meeting is none)
   expect not Attempt(river).reaches_sea()
+  familiar = dictionary.familiar_words()
+  expect river.pools.all(pool => familiar.has(pool.answer))
   expect notation.read(notation.write(river)) == river
 }
 
@@ -24,6 +27,21 @@ test "a river made from a word hides it at the mouth" {
     mouth = river.pools[river.mouth()]
     expect mouth.answer == word and not mouth.is_fixed
   }
+}
+
+test "whatever word is hidden, its river has work to do and survives a link" (
+  pick: u16,
+  seed: u32,
+) {
+  set_time_limit(120s)
+  words = dictionary.familiar_words().filter(word => word.size >= shortest_mouth)
+  word = words[Int(pick) * 7919 % words.size]
+  river = make_from(word, seed) else return
+  mouth = river.pools[river.mouth()]
+  expect mouth.answer == word and not mouth.is_fixed
+  expect river.pools.any(pool => pool.is_fixed)
+  address = "{Trip.uncharted(river).address()}"
+  expect from_query(none, none, address.strip_prefix("?map=")) == :uncharted(river)
 }
 
 test "no river comes from a short word, a non-word or one that won't split" {
