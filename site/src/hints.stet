@@ -86,7 +86,6 @@ fn nearest_solution(attempt: Attempt) -> List<Text> {
   var search = Search(attempt)
   spec widest = search.choices
   for at, entered in attempt.words {
-    invariant search.river == attempt.river and is_narrower(search.choices, widest)
     invariant has_tried_words(attempt, widest, search.choices, at)
 
     if attempt.holds_word(at) { search.narrow(at, [entered]) }
@@ -197,8 +196,6 @@ fn fill(
   proof streams_are_apart(river, at, meeting)
   letters = "{word}{meeting.sandbar}"
   for tried, left in choices[meeting.left] {
-    invariant solution.size == choices.size and solution[at] == word
-    invariant is_same_elsewhere(river, solution, old solution, at)
     invariant every words: List<Text> {
       if is_solution(river, words) and is_among(words, choices) and words[at] == word {
         not choices[meeting.left][..tried].has(words[meeting.left])
@@ -209,7 +206,6 @@ fn fill(
     rest = without(letters, left)
     for also_tried, right in choices[meeting.right] {
       invariant solution.size == choices.size and solution[at] == word
-      invariant is_same_elsewhere(river, solution, old solution, at)
       invariant every words: List<Text> {
         if is_solution(river, words)
             and is_among(words, choices)

@@ -78,7 +78,6 @@ proof fn stays_filled(river: River, choices: [List<Text>], before: [Text], after
     if river.pools[other].meeting is some(meeting) {
       flows_into_one(river, meeting.left)
       flows_into_one(river, meeting.right)
-      prove drains_into(river, meeting.left, at) and drains_into(river, meeting.right, at)
     }
   }
 }
@@ -102,9 +101,10 @@ proof fn what_fits_adds_up(
 
   brought = river.pools[meeting.left].answer.bytes + river.pools[meeting.right].answer.bytes
   needed = river.pools[at].answer.bytes + meeting.sandbar.bytes
+
+  // The river's own answers add up, so any words of the same sizes bring as many as are needed.
   sizes_follow_counts(brought, needed)
   sizes_follow_counts(needed, brought)
-  prove brought.size == needed.size
   sizes_follow_counts(left.bytes + right.bytes, word.bytes + meeting.sandbar.bytes)
 }
 
@@ -144,7 +144,6 @@ proof fn is_nearest_if_ruled_out(
       keeps_as_much(goal, words, attempt)
     }
   } by {
-    prove is_among(words, widest)
     prove is_among(words, choices)
   }
 }

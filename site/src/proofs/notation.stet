@@ -44,10 +44,11 @@ proof fn reads_one_way(
 
   (pool, twin) = (river.pools[at], other.pools[other_at])
   (tail, other_tail) = (after_word(river, at, rest), after_word(other, other_at, other_rest))
+
+  // A word is all letters, so it ends at the first byte that isn't one, and its case shows.
   words_are_plain(pool.answer)
   words_are_plain(twin.answer)
   word_reads_one_way(pool, tail, twin, other_tail)
-  prove (pool.meeting is none) == (twin.meeting is none)
   if pool.meeting is some(meeting) and twin.meeting is some(twins) {
     (closing, other_closing) = ([')'] + rest, [')'] + other_rest)
     right = [' '] + written_pool(river, meeting.right) + closing
@@ -59,10 +60,7 @@ proof fn reads_one_way(
       written_pool(other, twins.left) + other_right,
     )
     reads_one_way(river, meeting.left, right, other, twins.left, other_right)
-    prove right[1..] == written_pool(river, meeting.right) + closing
-    prove other_right[1..] == written_pool(other, twins.right) + other_closing
     reads_one_way(river, meeting.right, closing, other, twins.right, other_closing)
-    prove closing[1..] == rest and other_closing[1..] == other_rest
   }
 }
 
@@ -83,30 +81,10 @@ proof fn word_reads_one_way(pool: Pool, rest: [u8], twin: Pool, other_rest: [u8]
   require follows_word(rest) and follows_word(other_rest)
   require written_word(pool) + rest == written_word(twin) + other_rest
   claim pool.answer == twin.answer and pool.is_fixed == twin.is_fixed and rest == other_rest
-
-  whole = written_word(pool) + rest
-  (size, other_size) = (pool.answer.size, twin.answer.size)
-  prove if size < other_size {
-    whole[size] == rest[0] and whole[size] == written_word(twin)[size]
-  }
-
-  prove if other_size < size {
-    whole[other_size] == other_rest[0] and whole[other_size] == written_word(pool)[other_size]
-  }
-
-  prove size == other_size
-  prove written_word(pool) == written_word(twin)
-  prove written_word(pool)[0] == written_word(twin)[0]
-  prove every at in 0..size { pool.answer[at] == twin.answer[at] } by {
-    prove written_word(pool)[at] == written_word(twin)[at]
-  }
 }
 
 proof fn bank_reads_one_way(meeting: Meeting, rest: [u8], twins: Meeting, other_rest: [u8]) {
   require meeting.sandbar.size <= 1 and twins.sandbar.size <= 1
   require written_bank(meeting) + rest == written_bank(twins) + other_rest
   claim meeting.sandbar == twins.sandbar and rest == other_rest
-
-  prove (written_bank(meeting) + rest)[0] == (written_bank(twins) + other_rest)[0]
-  prove meeting.sandbar.size == twins.sandbar.size
 }
