@@ -113,3 +113,25 @@ test "a broken link says so, and offers a river anyway" {
   tab.visit("/?river=1")
   expect not tab.has_text(css("header"), "That link")
 }
+
+test "undoing a fresh start keeps what's been typed since, in this tab or another" {
+  (tab, other) = (open_tab("/?river=11"), open_tab("/?river=11"))
+  tab.type("Spring 2", "toe")
+  tab.click("Start over")
+  tab.type("Spring 3", "elm")
+  other.type("Junction 2", "marine")
+  tab.click("Undo")
+  expect words_shown(tab) == ["OWL", "TOE", "", "ELM", "RAIN", "MARINE", "WATERMELON"]
+}
+
+test "starting over in a second river leaves the first one's Undo" {
+  tab = open_tab("/?river=2")
+  tab.type("Spring 2", "ros")
+  tab.click("Rivers")
+  tab.click("3. Two Springs")
+  tab.type("Spring 1", "woe")
+  tab.click("Start over")
+  tab.back()
+  tab.click("Start over")
+  expect tab.count(role(:button, "Undo")) == 2
+}
