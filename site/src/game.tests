@@ -46,9 +46,9 @@ type Move = visit(Place) | solve | mistype | hint | start_over | reload
 const moves: List<Move> =
   Place.all.map(place => Move.visit(place)) + [:solve, :mistype, :hint, :hint, :start_over, :reload]
 
-fn saved_progress(tab: BrowserTab, place: Place) -> Progress {
+fn saved_progress(tab: BrowserTab, written: Str) -> Progress {
   text = tab.stored(:local, "logbook") else return Progress {}
-  (json.try_decode<Logbook>(text) else panic("it's unreadable")).progress(river_of(place.written))
+  (json.try_decode<Logbook>(text) else panic("it's unreadable")).progress(river_of(written))
 }
 
 fn make_move(tab: BrowserTab, place: Place, move: Move) {
@@ -71,14 +71,14 @@ test "in two tabs, a move changes only its own river, and only the sea finishes 
   for _ in 0..30 {
     (side, move) = (rng.below(2), moves[rng.below(moves.size)])
     tab = tabs[side]
-    before = Place.all.map(place => saved_progress(tab, place))
+    before = Place.all.map(place => saved_progress(tab, place.written))
     if move is :visit(place) { places[side] = place }
     here = places[side]
     make_move(tab, here, move)
     is_at_sea = advice_shown(tab) == "The river has reached the sea!"
     if move == :solve { expect is_at_sea }
     for place in Place.all {
-      (was, now) = (before[Int(place)], saved_progress(tab, place))
+      (was, now) = (before[Int(place)], saved_progress(tab, place.written))
       if place != here or move is :visit(_) | :reload { expect now == was }
       expect now.has_reached_sea == (was.has_reached_sea or (place == here and is_at_sea))
     }
@@ -134,4 +134,39 @@ test "starting over in a second river leaves the first one's Undo" {
   tab.back()
   tab.click("Start over")
   expect tab.count(role(:button, "Undo")) == 2
+}
+
+test "every fresh start can be undone, and an Undo only ever adds to what's there" {
+  set_time_limit(180s)
+  var rng = random.new(each(0..6)), drained = List<(List<Text>, Int)>()
+  (tab, other) = (open_tab("/?river=3"), open_tab("/?river=3"))
+  meadow = "MEADOW(dam owe)"
+  for _ in 0..30 {
+    (words, hints) = (words_shown(tab), saved_progress(tab, meadow).hints)
+    was_finished = saved_progress(tab, meadow).has_reached_sea
+    match rng.below(6) {
+      0 if not tab.is_disabled("Start over") => {
+        tab.click("Start over")
+        drained.push((words, hints))
+      }
+      1 | 2 => {
+        (earlier, earlier_hints) = drained.pop() else continue
+        tab.press("f8")
+        expect tab.is_focused(css(".toasts :focus", text: "Undo"))
+        tab.press("enter")
+        for at, word in words_shown(tab) {
+          expect word == if earlier[at].starts_with(words[at]) { earlier[at] } else { words[at] }
+        }
+
+        is_at_sea = advice_shown(tab) == "The river has reached the sea!"
+        expect saved_progress(tab, meadow).has_reached_sea == (was_finished or is_at_sea)
+        expect saved_progress(tab, meadow).hints == earlier_hints + hints
+      }
+      3 => if other.is_visible("Hint") { other.click("Hint") }
+      else => {
+        typist = if rng.chance(0.5) { tab } else { other }
+        typist.type("Spring {rng.between(1, 2)}", ["mad", "woe", "wo", ""][rng.below(4)])
+      }
+    }
+  }
 }
