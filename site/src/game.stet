@@ -79,13 +79,12 @@ pub fn take_hint() {
 }
 
 pub action start_over() {
-  restart if running
+  overlap if running
 
   current = copy @river
-  before = @log.progress(current)
-  @saved.change(it => it.rewind(current, [], 0))
+  drained = @saved.change(it => it.drain(current))
   @picked = none
   if await toasts.show_with_button("The river was drained.", "Undo") {
-    @saved.change(it => it.rewind(current, before.words, before.hints))
+    @saved.change(it => it.restore(current, drained))
   }
 }

@@ -106,10 +106,7 @@ pub fn Logbook.enter(edit self, river: River, at: Size, typed: Str) {
 
   var attempt = @attempt(river)
   if not attempt.enter(at, letters.typed(typed).first_bytes(river.pools[at].size())) { return }
-  edit progress = @rivers.get_or_insert(notation.write(river), Progress {})
-  progress.words = attempt.words
-  proof solutions_are_what_win(attempt)
-  if attempt.reaches_sea() { progress.has_reached_sea = true }
+  @record(attempt)
 }
 
 pub fn Logbook.take_hint(edit self, river: River, hint: Hint) {
@@ -124,14 +121,51 @@ pub fn Logbook.take_hint(edit self, river: River, hint: Hint) {
   @rivers.get_or_insert(notation.write(river), Progress {}).hints += 1
 }
 
-// Replaces the words and the count of hints, as when the player starts over or undoes that.
-pub fn Logbook.rewind(edit self, river: River, words: [Text], hint_count: Int) {
+// Starts a river over, and returns what it had, for `restore`.
+pub fn Logbook.drain(edit self, river: River) -> Progress {
   claim changes_only(old self, self, river)
-  claim @progress(river) == Progress { ..old @progress(river), words, hints: hint_count }
+  claim result == old @progress(river)
+  claim @progress(river) == Progress { has_reached_sea: result.has_reached_sea }
 
   edit progress = @rivers.get_or_insert(notation.write(river), Progress {})
-  progress.words = words
-  progress.hints = hint_count
+  replace(edit progress, Progress { has_reached_sea: progress.has_reached_sea })
+}
+
+// Puts back what was drained, except in a pool where something else has been typed since.
+pub fn Logbook.restore(edit self, river: River, drained: Progress) {
+  claim changes_only(old self, self, river)
+  claim @progress(river).hints == old @progress(river).hints + drained.hints
+  claim @progress(river).has_reached_sea
+    == (old @progress(river).has_reached_sea or @attempt(river).reaches_sea())
+
+  // No pool loses a letter.
+  claim every at, word in (old self).attempt(river).words {
+    word.bytes.is_prefix_of(@attempt(river).words[at].bytes)
+  }
+
+  var attempt = @attempt(river)
+  for at, saved in drained.words {
+    word = letters.typed(saved)
+    if at < river.pools.size and word.starts_with(attempt.words[at]) { attempt.enter(at, word) }
+  }
+
+  @rivers.get_or_insert(notation.write(river), Progress {}).hints += drained.hints
+  @record(attempt)
+}
+
+// Saves an attempt's words, and marks its river if they reach the sea.
+fn Logbook.record(edit self, attempt: Attempt) {
+  proved require every word in attempt.words { is_plain(word.bytes) }
+  claim changes_only(old self, self, attempt.river)
+  claim @attempt(attempt.river) == attempt
+  claim @progress(attempt.river).hints == old @progress(attempt.river).hints
+  claim @progress(attempt.river).has_reached_sea
+    == (old @progress(attempt.river).has_reached_sea or attempt.reaches_sea())
+
+  edit progress = @rivers.get_or_insert(notation.write(attempt.river), Progress {})
+  progress.words = attempt.words
+  proof solutions_are_what_win(attempt)
+  if attempt.reaches_sea() { progress.has_reached_sea = true }
 }
 
 // Returns the first river of the atlas that's unfinished, looking from `start` and round again.

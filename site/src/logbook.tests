@@ -39,3 +39,15 @@ test "saved words that were tampered with can't break the rules" {
   log.rivers["pirate(TEA rip)"] = Progress { words }
   expect log.attempt(river_of("pirate(TEA rip)")).words == ["tea", "", "pi"]
 }
+
+test "drained words come back around newer ones, and can finish the river with them" {
+  meadow = river_of("MEADOW(dam owe)")
+  var log = Logbook()
+  log.enter(meadow, 0, "mad")
+  log.enter(meadow, 1, "zoo")
+  drained = log.drain(meadow)
+  log.enter(meadow, 0, "m")
+  log.enter(meadow, 1, "woe")
+  log.restore(meadow, drained)
+  expect log.progress(meadow) == Progress { words: ["mad", "woe", "meadow"], has_reached_sea: true }
+}
