@@ -48,6 +48,16 @@ test "when nothing can fit there's no tray, until the word in the way is changed
   expect tray(tab) == "ADE"
 }
 
+test "when another stream leaves too few letters, nothing can fit" {
+  tab = open_tab("/?river=11")
+
+  // MET and RAIN bring no L for their sandbar, so they use up one letter too many.
+  tab.type("Spring 3", "met")
+  tab.click("Junction 1")
+  expect advice_shown(tab) == "Nothing can fit here until one of your other words changes."
+  expect tray(tab) == ""
+}
+
 test "shuffling changes only the order of the letters" {
   tab = open_tab("/?river=11")
   tab.click("Spring 2")
