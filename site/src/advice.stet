@@ -31,6 +31,9 @@ pub fn offer(attempt: Attempt, at: Size) -> Offer {
     if fits_around(words, attempt, at) { allows(result, words[at].bytes) }
   }
 
+  // Even at a dead end, nobody is asked to fill a pool from too few letters.
+  claim if result is :letters(offered) { offered.size >= attempt.river.pools[at].size() }
+
   // The order gives nothing away.
   claim if result is :letters(offered) { is_alphabetical(offered) }
 
