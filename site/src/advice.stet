@@ -84,7 +84,9 @@ fn wanted_from(attempt: Attempt, at: Size) -> Offer {
     if fits_elsewhere(words, attempt, at) { allows(result, words[at].bytes) }
   }
 
-  claim if result is :letters(offered) { is_alphabetical(offered) }
+  claim if result is :letters(offered) {
+    is_alphabetical(offered) and offered.size >= attempt.river.pools[at].size()
+  }
 
   below = attempt.river.below(at) else return :anything
   meeting = attempt.river.pools[below].meeting else panic("only a junction is below a pool")
@@ -100,7 +102,16 @@ fn wanted_from(attempt: Attempt, at: Size) -> Offer {
   needed = held + meeting.sandbar.bytes
   supplied = carried_by(attempt, if at == meeting.left { meeting.right } else { meeting.left })
   if not can_spell(supplied, needed) { return :blocked }
-  :letters(without(needed, supplied).sorted())
+  wanted = without(needed, supplied)
+  prove every words: List<Text> {
+    if fits_elsewhere(words, attempt, at) { words[at].size <= wanted.size }
+  } by {
+    sizes_follow_counts(words[at].bytes, wanted)
+  }
+
+  // Streams that bring nothing for their sandbar use up a letter too many.
+  if wanted.size < attempt.river.pools[at].size() { return :blocked }
+  :letters(wanted.sorted())
 }
 
 // Returns a sentence or two about the pool that the player has picked.
