@@ -9,6 +9,11 @@ test "a hint adds one letter to what's right so far" {
   expect hint(attempt_of("pirate(TEA RIP)", ["", "", "pitrae"]), 2) == Hint { at: 2, start: "pir" }
 }
 
+test "a slip at the end of the player's own answer doesn't cost them its start" {
+  expect hint(attempt_of("stream-l(ELM STAR)", ["", "", "mastre"]), 2)
+    == Hint { at: 2, start: "maste" }
+}
+
 test "a hint follows the player's own word, and not the river's" {
   expect hint(attempt_of("pirate(TEA rip)", ["", "rot"]), 2) == Hint { at: 2, start: "r" }
   expect hint(attempt_of("PIRATE(tea rip)", ["art"]), 1) == Hint { at: 1, start: "p" }
