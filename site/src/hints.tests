@@ -62,6 +62,30 @@ test "hints keep every letter of a familiar solution that's partly typed" (seed:
   for at, start in attempt.words { expect finished[at].starts_with(start) }
 }
 
+test "whatever follows it, a hint keeps a start that a familiar solution has" (seed: u16) {
+  set_time_limit(180s)
+  var rng = random.new(seed)
+  river = rng.choice(sample_rivers()) else panic("there are some")
+  familiar = dictionary.familiar_words()
+  solutions = all_solutions(river).filter(words => words.all(word => familiar.has(word)))
+  solution = rng.choice(solutions) else panic("the river's own answers are familiar")
+  for at, word in solution {
+    var attempt = Attempt(river)
+    for other, its_word in solution {
+      attempt.enter(other, its_word[..rng.between(0, its_word.size)])
+    }
+
+    start = word[..rng.below(word.size)]
+    slips = familiar.filter(it => it.size == word.size and it.starts_with(start))
+    for slip in [rng.choice(slips) else panic("there are some"), "{start}q"] {
+      attempt.enter(at, slip)
+      if hint(attempt, at) is some(found) and found.at == at {
+        expect found.start.starts_with(start) and found.start.size > start.size
+      }
+    }
+  }
+}
+
 test "of two words that clash, the first is kept, and a whole word comes before a start" {
   expect finish_by_hints(attempt_of("MEADOW(dam owe)", ["mad", "mow"]))[0] == "mad"
   expect finish_by_hints(attempt_of("MEADOW(dam owe)", ["mo", "mad"]))[1] == "mad"
