@@ -65,11 +65,16 @@ pub fn hint(attempt: Attempt, selected: Size) -> Hint? {
   }
 
   if attempt.reaches_sea() { return none }
-  goal = nearest_solution(attempt)
-  for step in 0..goal.size {
-    at = (selected + step) % goal.size
-    (word, wanted) = (attempt.words[at], goal[at])
-    if word == wanted { continue }
+  var search = nearest_solutions(attempt)
+  spec nearest = search
+  for step in 0..attempt.words.size {
+    invariant search == nearest
+
+    at = (selected + step) % attempt.words.size
+    word = attempt.words[at]
+    if word == search.solution[at] { continue }
+    search.keep_start(at, word)
+    wanted = search.solution[at]
     var right = 0
     while right < word.size and word[right] == wanted[right] { right += 1 }
     return Hint { at, start: wanted[..right + 1] }
@@ -80,8 +85,13 @@ pub fn hint(attempt: Attempt, selected: Size) -> Hint? {
 
 // Begins with the river's own answers, and then takes on each thing that the player has entered if
 // the river can still be finished. Whole words get their turn before unfinished ones.
-fn nearest_solution(attempt: Attempt) -> List<Text> {
-  claim is_nearest(result, attempt)
+fn nearest_solutions(attempt: Attempt) -> Search {
+  claim result.river == attempt.river
+  claim every words: List<Text> {
+    if is_solution(attempt.river, words) and is_among(words, result.choices) {
+      is_nearest(words, attempt)
+    }
+  }
 
   var search = Search(attempt)
   spec widest = search.choices
@@ -99,8 +109,15 @@ fn nearest_solution(attempt: Attempt) -> List<Text> {
     search.narrow(at, search.choices[at].filter(word => word.starts_with(entered)))
   }
 
-  proof is_nearest_if_ruled_out(attempt, widest, with_words, search.solution)
-  search.solution
+  prove every words: List<Text> {
+    if is_solution(attempt.river, words) and is_among(words, search.choices) {
+      is_nearest(words, attempt)
+    }
+  } by {
+    is_nearest_if_ruled_out(attempt, widest, with_words, words)
+  }
+
+  search
 }
 
 // The words that each pool may still have, and a solution that's made of them.
@@ -132,6 +149,18 @@ fn Search.narrow(edit self, at: Size, take narrowed: List<Text>) {
   wider = replace(edit @choices[at], narrowed)
   if @choices[at].has(@solution[at]) { return }
   if solve(@river, @choices) is some(found) { @solution = found } else { @choices[at] = wider }
+}
+
+// Takes on as many of the first letters of `entered` as the river can still be finished with.
+fn Search.keep_start(edit self, at: Size, entered: Str) {
+  require at < @choices.size
+  claim @river == old @river and is_narrower(@choices, old @choices)
+
+  for size in 1..=entered.size {
+    start = entered[..size]
+    @narrow(at, @choices[at].filter(word => word.starts_with(start)))
+    if not @solution[at].starts_with(start) { return }
+  }
 }
 
 // The words that a hint may count on in a pool. The player's own is one of them from the start,
