@@ -89,6 +89,15 @@ test "a hint that replaces a word says so" {
   expect tab.is_visible("The hint found no way to the sea with MOON.")
 }
 
+test "a hint that replaces one of two words that clash doesn't blame that one alone" {
+  tab = open_tab("/?river=3")
+  tab.type("Spring 1", "woe")
+  tab.type("Spring 2", "owe")
+  tab.click("Hint")
+  expect words_shown(tab) == ["WOE", "D", "MEADOW"]
+  expect tab.is_visible("The hint found no way to the sea with both OWE and your other words.")
+}
+
 test "a hint joins up two rare words, and replaces neither" {
   tab = open_tab("/?river=15")
   tab.type("Spring 3", "rev")
