@@ -1,8 +1,11 @@
 import json
+import random
 import test_tabs { BrowserTab, css, open_tab }
 import ./atlas
+import ./dictionary
 import ./logbook { Logbook }
 import ./reading { advice_shown, words_shown }
+import ./solutions { all_solutions }
 
 with test_tabs
 
@@ -96,6 +99,27 @@ test "a hint that replaces one of two words that clash doesn't blame that one al
   tab.click("Hint")
   expect words_shown(tab) == ["WOE", "D", "MEADOW"]
   expect tab.is_visible("The hint found no way to the sea with both OWE and your other words.")
+}
+
+test "no word of a familiar solution is ever said to have no way to the sea" {
+  set_time_limit(120s)
+  number = each(3, 8, 11, 12)
+  (river, familiar) = (atlas.entries[number - 1].river, dictionary.familiar_words())
+  solutions = all_solutions(river).filter(words => words.all(word => familiar.has(word)))
+  var rng = random.new(number)
+  tab = open_tab("/?river={number}")
+  for _ in 0..8 {
+    var mixed = List<Text>()
+    for at, pool in river.pools {
+      mixed.push((rng.choice(solutions) else panic("its own answers are familiar"))[at])
+      if not pool.is_fixed { tab.type(css("#field-{at}"), mixed[at]) }
+    }
+
+    if tab.is_visible("Hint") { tab.click("Hint") }
+    for word in mixed {
+      expect not tab.is_visible("The hint found no way to the sea with {word.upper_ascii()}.")
+    }
+  }
 }
 
 test "a hint joins up two rare words, and replaces neither" {
