@@ -66,13 +66,9 @@ pub fn remove_letter() {
   enter(@selected, word[..max(word.size - 1, 0)])
 }
 
-// A hint may have to replace a whole word, which would look like a fault if nothing was said.
 pub fn take_hint() {
   hint = hints.hint(@attempt, @selected) else return
-  if @attempt.holds_word(hint.at) {
-    toasts.show("The hint found no way to the sea with {@attempt.words[hint.at].upper_ascii()}.")
-  }
-
+  if hint.notice(@attempt) is some(text) { toasts.show(text) }
   select(hint.at)
   current = copy @river
   @saved.change(it => it.take_hint(current, hint))

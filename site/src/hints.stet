@@ -13,6 +13,20 @@ part proofs/hints
 // `start` is what the pool should now hold: as much as was right, and one letter more.
 pub data Hint { at: Size, start: Text }
 
+// A hint may have to replace a whole word, which would look like a fault if nothing was said. If the
+// player has other words, this one may be good, and only clash with them.
+pub fn Hint.notice(self, attempt: Attempt) -> Text? {
+  if not attempt.holds_word(@at) { return none }
+  word = attempt.words[@at].upper_ascii()
+  for other, pool in attempt.river.pools {
+    if other != @at and not pool.is_fixed and attempt.holds_word(other) {
+      return "The hint found no way to the sea with both {word} and your other words."
+    }
+  }
+
+  "The hint found no way to the sea with {word}."
+}
+
 // A solution that needs no rare word, apart from the river's own and the player's.
 pub spec fn is_in_reach(words: [Text], attempt: Attempt) -> Bool {
   is_solution(attempt.river, words) and every at, word in words {
