@@ -38,3 +38,20 @@ test "no key changes a fixed word" {
   press_each(tab, "backspace")
   expect words_shown(tab)[0] == "OWL"
 }
+
+fn tab_to(tab: BrowserTab, label: Str, key: Str = "tab") {
+  for _ in 0..30 {
+    if not tab.is_focused(label) { tab.press(key) }
+  }
+
+  expect tab.is_focused(label)
+}
+
+test "a hint can be had for a chosen pool without a mouse" {
+  tab = open_tab("/?river=11")
+  press_each(tab, "right right")
+  expect tab.is_focused("Spring 3")
+  tab_to(tab, "Hint")
+  tab.press("enter")
+  expect words_shown(tab) == ["OWL", "", "", "E", "RAIN", "", "WATERMELON"]
+}
