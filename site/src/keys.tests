@@ -55,3 +55,17 @@ test "a hint can be had for a chosen pool without a mouse" {
   tab.press("enter")
   expect words_shown(tab) == ["OWL", "", "", "E", "RAIN", "", "WATERMELON"]
 }
+
+test "from any pool, Tab reaches the dock and the heading with that pool still selected" {
+  set_time_limit(120s)
+  tab = open_tab("/?river=11")
+  at = each(0..7)
+  tab.click(css("#field-{at}"))
+  in_dock = if tab.is_visible("Shuffle") { ["Shuffle", "Hint"][..] } else { ["Hint"][..] }
+  for (label, key) in in_dock.map(it => (it, "tab")) + [("Rivers", "shift+tab")] {
+    tab_to(tab, label, key: key)
+    expect tab.count(css("#pool-{at}.selected")) == 1
+  }
+
+  tab_to(tab, css("#field-{at}"))
+}
