@@ -40,8 +40,10 @@ pub view PoolTiles(attempt: Attempt, at: Size, spot: Spot) {
         </span>
       }
     </div>
+    // The focus selects a pool, so Tab has to pass over the others on its way to the dock.
     <input
       id="field-{at}"
+      tabindex={if game.selected == at { 0 } else { -1 }}
       aria-label={name(attempt.river, at)}
       aria-describedby="signs-{at}"
       aria-invalid={@is_unknown}
