@@ -69,3 +69,22 @@ test "from any pool, Tab reaches the dock and the heading with that pool still s
 
   tab_to(tab, css("#field-{at}"))
 }
+
+test "a stray Escape leaves a finished river as it is" {
+  tab = open_tab("/?river=1")
+  tab.type("Junction 1", "pirate")
+  tab.click("Share this river")
+  tab.press("escape")
+  expect words_shown(tab) == ["TEA", "RIP", "PIRATE"]
+}
+
+test "an Escape that's held to close a dialog doesn't go on to empty a pool" {
+  tab = open_tab("/?river=1")
+  tab.type("Junction 1", "pira")
+  tab.click("How to play")
+  tab.key_down("escape")
+  expect not tab.is_visible("Pull the plug")
+  tab.key_repeat("escape")
+  tab.key_up("escape")
+  expect words_shown(tab) == ["TEA", "RIP", "PIRA"]
+}
