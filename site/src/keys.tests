@@ -88,3 +88,23 @@ test "an Escape that's held to close a dialog doesn't go on to empty a pool" {
   tab.key_up("escape")
   expect words_shown(tab) == ["TEA", "RIP", "PIRA"]
 }
+
+test "a key changes only a pool that has the ring, whether or not the river is finished" {
+  set_time_limit(120s)
+  tab = open_tab("/?river=3")
+  tab.type("Spring 1", "mad")
+  tab.type("Spring 2", each("wo", "woe"))
+  match each(0..3) {
+    0 => tab.reload()
+    1 => tab.click("Share this river")
+    else => tab.click("Spring 1")
+  }
+
+  before = words_shown(tab)
+  ringed = List.filled_by(
+    before.size,
+    at => tab.count(css("#pool-{at}.selected")) == 1 or tab.is_focused(css("#field-{at}")),
+  )
+  tab.press(each("escape", "backspace", "delete", "e", "enter", "left"))
+  for at, word in words_shown(tab) { expect ringed[at] or word == before[at] }
+}
