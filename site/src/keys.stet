@@ -15,7 +15,10 @@ pub fn press(event: KeyEvent) {
     "ArrowLeft" => go_to((at + count - 1) % count)
     "ArrowDown" => go_to(attempt.river.below(at) else at)
     "ArrowUp" => go_to(attempt.river.pools[at].meeting?.left else at)
-    "Escape" => game.enter(at, "")
+    // In a finished river, a pool is ringed only while it has the focus.
+    _ if attempt.reaches_sea() and not event.in_text_field => return
+    // One that's being held may have been pressed to close a dialog.
+    "Escape" => if not event.repeat { game.enter(at, "") }
     // These would move the hidden caret away from the end of the word.
     "Home" | "End" if event.in_text_field => {}
     _ if event.in_text_field => return
