@@ -13,8 +13,8 @@ part proofs/hints
 // `start` is what the pool should now hold: as much as was right, and one letter more.
 pub data Hint { at: Size, start: Text }
 
-// A hint may have to replace a whole word, which would look like a fault if nothing was said. If the
-// player has other words, this one may be good, and only clash with them.
+// A hint may have to replace a whole word, which would look like a fault if nothing was said. If
+// the player has other words, this one may be good, and only clash with them.
 pub fn Hint.notice(self, attempt: Attempt) -> Text? {
   if not attempt.holds_word(@at) { return none }
   word = attempt.words[@at].upper_ascii()
@@ -71,7 +71,7 @@ pub fn hint(attempt: Attempt, selected: Size) -> Hint? {
       }
   }
 
-  // It never wipes out a word while all of the player's words could still finish the river.
+  // It never wipes out a word while a solution in reach has all of the player's words.
   claim every words: List<Text> {
     if is_in_reach(words, attempt) and keeps_all(words, attempt) and result is some(found) {
       not attempt.holds_word(found.at)
