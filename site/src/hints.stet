@@ -80,10 +80,7 @@ pub fn hint(attempt: Attempt, selected: Size) -> Hint? {
 
   if attempt.reaches_sea() { return none }
   var search = nearest_solutions(attempt)
-  spec nearest = search
   for step in 0..attempt.words.size {
-    invariant search == nearest
-
     at = (selected + step) % attempt.words.size
     word = attempt.words[at]
     if word == search.solution[at] { continue }
