@@ -177,3 +177,12 @@ test "starting over can be undone" {
   tab.type("Spring 2", "dam")
   expect tab.texts(css("#score")) == ["2 words, with 1 hint."]
 }
+
+test "a slur isn't a word, though a harmless word that starts like one is" {
+  tab = open_tab("/?river=15")
+  tab.type("Junction 1", "squaw")
+  expect advice_shown(tab) == "SQUAW isn’t in the word list."
+  tab.visit("/?river=1")
+  tab.type("Junction 1", "squawk")
+  expect advice_shown(tab) == "SQUAWK is a word, but it can’t be made from these letters."
+}
