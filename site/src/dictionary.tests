@@ -34,3 +34,22 @@ test "every word is two or more plain letters" {
 test "every familiar word is accepted" {
   expect familiar_words().filter(word => not is_word(word)) == []
 }
+
+// Words whose only ordinary use is as a slur. Most of them are in the list's source.
+const slurs = """
+  abo beaner chinaman chinamen coolie coon dago darkie darky faggot gook gyp honkie honky injun jap
+  jewess kaffir kike kraut lesbo mongol mongoloid mulatto negress negro negroid nigga nigger
+  octoroon paki paleface papist pikey polack poofter quadroon raghead redskin sambo schizo shemale
+  sodomite spaz spic squaw wetback whitey wog wop yid
+  """
+
+test "no slur is accepted, and nor is its plural" {
+  forms = slurs.words().list().flat_map(slur => [Text(slur), "{slur}s", "{slur}es"])
+
+  // These two only look like plurals.
+  expect forms.filter(form => is_word(form)) == ["japes", "spices"]
+}
+
+test "a word that has a harmless sense too is accepted, and so is a crude one" {
+  for word in ["chink", "chinks", "dyke", "retard", "squawk", "whore"] { expect is_word(word) }
+}
