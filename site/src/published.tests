@@ -83,3 +83,25 @@ test "words that the first version saved come back, by atlas, day and link" with
   tab.visit("/?map=dGFwZXItaShURUEgcmlwKQ")
   expect words_shown(tab) == ["TEA", "RI", ""]
 }
+
+const logbook_with_a_slur = """
+  \{"rivers":\{"coastline(SILT ocean-t(CAT one))":
+    \{"words":["silt","cat","one","squaw",""],"hints":0,"has_reached_sea":true}}}
+  """
+
+test "a saved word that's been removed is dry, and its river keeps its mark" with test_tabs {
+  tab = open_tab("/?river=15")
+  tab.store(:local, "logbook", logbook_with_a_slur)
+  tab.reload()
+  expect words_shown(tab) == ["SILT", "CAT", "ONE", "SQUAW", ""]
+  expect tab.count(css("#pool-3.unknown")) == 1 and tab.count(css(".wet")) == 3
+  tab.click("Rivers")
+  expect tab.texts(css("#tally")) == ["1 of 16 at the sea"]
+}
+
+test "a link that needs a word that's been removed is a bad link" with test_tabs {
+  tab = open_tab("/?map={codec.base64_url("redskin(RED SKIN)")}")
+  expect tab.has_text(css("header"), "That link doesn’t lead to a river")
+  tab.visit("/?map={codec.base64_url("kindred(RED KIND)")}")
+  expect words_shown(tab) == ["RED", "KIND", ""]
+}

@@ -2456,8 +2456,8 @@ molesters molesting molests moll mollies mollified mollifies mollify molls mollu
 molluscs mollusk mollusks molly molt molted molten molter molters molting molts mom moment momenta
 momentary momentous moments momentum mommies mommy moms monarch monarchic monarchs monarchy
 monastery monastic monastics monaural monetary monetise monetised monetises monetize monetized
-monetizes money moneybag moneybags moneybox moneyed moneys monger mongered mongering mongers mongol
-mongolism mongoloid mongols mongoose mongooses mongrel mongrels monies moniker monikers monism
+monetizes money moneybag moneybags moneybox moneyed moneys monger mongered mongering mongers
+mongolism mongoose mongooses mongrel mongrels monies moniker monikers monism
 monist monists monition monitions monitor monitored monitors monitory monk monkey monkeyed monkeying
 monkeys monkish monks monkshood mono monocle monocled monocles monocular monodic monodies monodist
 monodists monody monogamy monogram monograms monograph monolith monoliths monologue monomania
@@ -2725,7 +2725,7 @@ paining painless pains painstaking paint paintball paintbox paintbrush painted p
 painters painting paintings paints paintwork pair paired pairing pairings pairs pairwise paisley
 paisleys pajama pajamas pal palace palaces paladin paladins palanquin palatable palatal palatals
 palate palates palatial palatine palatines palaver palavered palavers palazzi palazzo pale paled
-paleface palefaces palely paleness paler pales palest palette palettes palfrey palfreys palimony
+palely paleness paler pales palest palette palettes palfrey palfreys palimony
 palindrome paling palings palisade palisades palish pall palladium palled pallet pallets palliate
 palliated palliates pallid pallidly palling pallor palls pally palm palmate palmed palmetto
 palmettos palmier palmiest palming palmist palmistry palmists palms palmtop palmtops palmy palomino
@@ -2739,8 +2739,8 @@ panoplies panoply panorama panoramas panoramic panpipes pans pansies pansy pant 
 pantheist pantheon pantheons panther panthers pantie panties panting panto pantomime pantos pantries
 pantry pants pantsuit pantsuits pantyhose pap papa papacies papacy papal paparazzi paparazzo papas
 papaya papayas paper paperback paperbark paperboy paperboys paperclip papered paperer paperers
-papergirl papering paperless papers paperweight paperwork papery papilla papillae papillary papist
-papists papoose papooses pappies pappy paprika paps papyri papyrus par para parable parables
+papergirl papering paperless papers paperweight paperwork papery papilla papillae papillary
+papoose papooses pappies pappy paprika paps papyri papyrus par para parable parables
 parabola parabolas parabolic parachute parade paraded parader paraders parades paradigm paradigms
 parading paradise paradises paradox paradoxes paraffin paragon paragons paragraph parakeet parakeets
 paralegal parallax parallel parallels paralyse paralysed paralyses paralysis paralytic paralyze
@@ -3164,7 +3164,7 @@ redesigns redevelop redhead redheaded redheads redial redialed redialing redials
 redirects redivide redivided redivides redlining redneck rednecks redness redo redoes redoing
 redolence redolent redone redouble redoubled redoubles redoubt redoubts redound redounded redounds
 redraft redrafted redrafts redraw redrawing redrawn redraws redress redressed redresses redrew reds
-redskin redskins reduce reduced reducer reducers reduces reducible reducing reduction reductive
+reduce reduced reducer reducers reduces reducible reducing reduction reductive
 redundant redwood redwoods redye redyed redyeing redyes reecho reechoed reechoes reechoing reed
 reedier reediest reediness reedit reedited reediting reedits reeds reeducate reedy reef reefed
 reefer reefers reefing reefs reek reeked reeking reeks reel reelect reelected reelects reeled
@@ -3415,7 +3415,7 @@ scatology scats scatted scatter scattered scatters scatting scatty scavenge scav
 scavenges scenario scenarios scenarist scene scenery scenes scenic scent scented scenting scentless
 scents scepter scepters sceptre sceptres schedule scheduled scheduler schedules schema schemata
 schematic scheme schemed schemer schemers schemes scheming scherzo scherzos schilling schism schisms
-schist schizo schizoid schizoids schizos schlemiel schlep schlepped schleps schlock schmaltz
+schist schizoid schizoids schlemiel schlep schlepped schleps schlock schmaltz
 schmaltzy schmo schmoes schmooze schmoozed schmoozer schmoozes schmuck schmucks schnapps schnauzer
 schnitzel schnook schnooks schnoz schnozes schnozzle scholar scholarly scholars school schoolbag
 schoolboy schooled schoolhouse schooling schoolkid schoolmaster schoolmate schools schooner
@@ -3666,8 +3666,8 @@ soapstone soapsuds soapy soar soared soaring soars sob sobbed sobbing sobbingly 
 soberer soberest sobering soberly soberness sobers sobriety sobriquet sobs soc soccer sociable
 sociables sociably social socialise socialism socialist socialite socialize socially socials
 societal societies society sociology sociopath sock socked socket sockets sockeye sockeyes socking
-socks sod soda sodas sodded sodden soddenly sodding sodium sodomise sodomised sodomises sodomite
-sodomites sodomize sodomized sodomizes sodomy sods soever sofa sofas soft softback softball
+socks sod soda sodas sodded sodden soddenly sodding sodium sodomise sodomised sodomises
+sodomize sodomized sodomizes sodomy sods soever sofa sofas soft softback softball
 softballs softbound softcover soften softened softener softeners softening softens softer softest
 softies softly softness software softwood softwoods softy soggier soggiest soggily sogginess soggy
 soigne soignee soil soiled soiling soils soiree soirees sojourn sojourned sojourner sojourns sol
@@ -3751,8 +3751,8 @@ sputa sputnik sputniks sputter sputtered sputters sputum spy spyglass spying spy
 squabble squabbled squabbler squabbles squabs squad squadron squadrons squads squalid squalider
 squalidly squall squalled squalling squalls squally squalor squamous squander squanders square
 squared squarely squarer squares squarest squaring squarish squash squashed squashes squashier
-squashing squashy squat squatness squats squatted squatter squatters squattest squatting squaw
-squawk squawked squawker squawkers squawking squawks squaws squeak squeaked squeaker squeakers
+squashing squashy squat squatness squats squatted squatter squatters squattest squatting
+squawk squawked squawker squawkers squawking squawks squeak squeaked squeaker squeakers
 squeakier squeakily squeaking squeaks squeaky squeal squealed squealer squealers squealing squeals
 squeamish squeegee squeegeed squeegees squeeze squeezed squeezer squeezers squeezes squeezing
 squelch squelched squelches squelchy squib squibs squid squidgy squids squiffy squiggle squiggled
@@ -4413,7 +4413,7 @@ whirligig whirling whirlpool whirls whirlwind whirred whirring whirs whisk whisk
 whiskers whiskery whiskey whiskeys whiskies whisking whisks whisky whiskys whisper whispered
 whisperer whispers whist whistle whistled whistler whistlers whistles whistling whit white whitebait
 whitecap whitecaps whited whitefish whitehead whiten whitened whitener whiteners whiteness whitening
-whitens whiteout whiteouts whiter whites whitest whitetail whitewall whitewash whitey whiteys
+whitens whiteout whiteouts whiter whites whitest whitetail whitewall whitewash
 whither whiting whitings whitish whits whittle whittled whittler whittlers whittles whittling whiz
 whizkid whizzbang whizzed whizzes whizzing who whoa whodunit whodunits whoever whole wholefood
 wholehearted wholemeal wholeness wholes wholesale wholesaler wholesome wholly whom whomever whoop
