@@ -53,3 +53,38 @@ test "no slur is accepted, and nor is its plural" {
 test "a word that has a harmless sense too is accepted, and so is a crude one" {
   for word in ["chink", "chinks", "dyke", "retard", "squawk", "whore"] { expect is_word(word) }
 }
+
+// An American spelling, and then the British one.
+const spellings = """
+  aging/ageing airfoil/aerofoil airplane/aeroplane aluminum/aluminium among/amongst anemia/anaemia
+  anemic/anaemic appall/appal artifact/artefact balk/baulk balked/baulked balking/baulking
+  behoove/behove caliper/calliper center/centre cesium/caesium checker/chequer checkered/chequered
+  chili/chilli color/colour cozier/cosier cozies/cosies coziest/cosiest cozily/cosily
+  coziness/cosiness cozy/cosy curb/kerb curbed/kerbed curbing/kerbing defense/defence dialed/dialled
+  dialing/dialling diarrhea/diarrhoea distill/distil draft/draught drafted/draughted
+  drafting/draughting drafty/draughty edema/oedema enthrall/enthral eon/aeon estrogen/oestrogen
+  fecal/faecal feces/faeces fetal/foetal fetus/foetus fulfill/fulfil furor/furore gram/gramme
+  gray/grey inquire/enquire inquired/enquired inquiries/enquiries inquiring/enquiring
+  inquiry/enquiry instill/instil jail/gaol jailed/gaoled jailer/gaoler jailing/gaoling
+  judgment/judgement leaned/leant leaped/leapt learned/learnt leukemia/leukaemia livable/liveable
+  lovable/loveable mold/mould movable/moveable mustache/moustache onward/onwards pajamas/pyjamas
+  peddler/pedlar plow/plough plowed/ploughed plowing/ploughing plowman/ploughman plowmen/ploughmen
+  pretense/pretence program/programme sizable/sizeable skeptic/sceptic skeptical/sceptical
+  skillful/skilful spilled/spilt spoiled/spoilt sunburned/sunburnt tidbit/titbit tire/tyre
+  unspoiled/unspoilt yogurt/yoghurt
+  """
+
+test "a word is accepted in its British spelling too, with the same endings" {
+  var refused = List<Text>()
+  for pair in spellings.words() {
+    (american, some(british)) = pair.cut('/') else panic("{pair} isn't a pair")
+    expect is_word(american)
+    for ending in ["", "s", "es"] {
+      if is_word("{american}{ending}") and not is_word("{british}{ending}") {
+        refused.push("{british}{ending}")
+      }
+    }
+  }
+
+  expect refused == []
+}
