@@ -12,7 +12,7 @@ const accepted_text: Str = embed "words/accepted.txt"
 const familiar = Selection(familiar_text)
 const familiar_text: Str = embed "words/familiar.txt"
 
-// The list is meant to be complete up to this length. Beyond it, there are only familiar words.
+// The list is meant to be complete up to this length. Beyond it, there are few but familiar words.
 pub const longest_guess = 9
 
 pub fn is_word(text: Str) -> Bool {

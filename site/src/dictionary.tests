@@ -63,15 +63,15 @@ const spellings = """
   coziness/cosiness cozy/cosy curb/kerb curbed/kerbed curbing/kerbing defense/defence dialed/dialled
   dialing/dialling diarrhea/diarrhoea distill/distil draft/draught drafted/draughted
   drafting/draughting drafty/draughty edema/oedema enthrall/enthral eon/aeon estrogen/oestrogen
-  fecal/faecal feces/faeces fetal/foetal fetus/foetus fulfill/fulfil furor/furore gram/gramme
-  gray/grey inquire/enquire inquired/enquired inquiries/enquiries inquiring/enquiring
-  inquiry/enquiry instill/instil jail/gaol jailed/gaoled jailer/gaoler jailing/gaoling
-  judgment/judgement leaned/leant leaped/leapt learned/learnt leukemia/leukaemia livable/liveable
-  lovable/loveable mold/mould movable/moveable mustache/moustache onward/onwards pajamas/pyjamas
-  peddler/pedlar plow/plough plowed/ploughed plowing/ploughing plowman/ploughman plowmen/ploughmen
-  pretense/pretence program/programme sizable/sizeable skeptic/sceptic skeptical/sceptical
-  skillful/skilful spilled/spilt spoiled/spoilt sunburned/sunburnt tidbit/titbit tire/tyre
-  unspoiled/unspoilt yogurt/yoghurt
+  fecal/faecal feces/faeces fetal/foetal fetus/foetus fulfill/fulfil gram/gramme gray/grey
+  inquire/enquire inquired/enquired inquiries/enquiries inquiring/enquiring inquiry/enquiry
+  instill/instil jail/gaol jailed/gaoled jailer/gaoler jailing/gaoling judgment/judgement
+  leaned/leant leaped/leapt learned/learnt leukemia/leukaemia livable/liveable lovable/loveable
+  mold/mould movable/moveable mustache/moustache pajamas/pyjamas peddler/pedlar plow/plough
+  plowed/ploughed plowing/ploughing plowman/ploughman plowmen/ploughmen pretense/pretence
+  program/programme sizable/sizeable skeptic/sceptic skeptical/sceptical skillful/skilful
+  spilled/spilt spoiled/spoilt sunburned/sunburnt tidbit/titbit tire/tyre unspoiled/unspoilt
+  yogurt/yoghurt
   """
 
 test "a word is accepted in its British spelling too, with the same endings" {
@@ -87,4 +87,10 @@ test "a word is accepted in its British spelling too, with the same endings" {
   }
 
   expect refused == []
+}
+
+test "so are the British forms that no ending gives, even past nine letters" {
+  for word in "cosied cosying draughtier furore furores onwards programmed programming".words() {
+    expect is_word(word)
+  }
 }
