@@ -193,3 +193,18 @@ test "a British spelling is a word" {
   tab.type("Spring 2", word)
   expect advice_shown(tab) == "{word} is a word, but it can’t be made from these letters."
 }
+
+test "a hint changes one word rather than three, whichever pool is selected" {
+  tab = open_tab("/?day=2027-01-10")
+  tab.type("Spring 1", "pile")
+  tab.type("Junction 1", "slope")
+  tab.type("Spring 3", "hi")
+  tab.type("Junction 2", "habit")
+  tab.click(css("#field-{each(0..7)}"))
+  for start in ["PE", "PEE", "PEEL"] {
+    tab.click("Hint")
+    expect words_shown(tab) == [start, "SO", "SLOPE", "HI", "TAB", "HABIT", "HOSPITABLE"]
+  }
+
+  expect advice_shown(tab) == "The river has reached the sea!"
+}
