@@ -34,13 +34,18 @@ pub spec fn is_in_reach(words: [Text], attempt: Attempt) -> Bool {
   }
 }
 
-// A solution in reach, where no other keeps the same words of the player's and one more.
+// A solution in reach that keeps as many of the player's words as any does.
 pub spec fn is_nearest(goal: [Text], attempt: Attempt) -> Bool {
   is_in_reach(goal, attempt) and every words: List<Text> {
-    if is_in_reach(words, attempt) and keeps_as_much(words, goal, attempt) {
-      keeps_as_much(goal, words, attempt)
-    }
+    if is_in_reach(words, attempt) { count_kept(words, attempt) <= count_kept(goal, attempt) }
   }
+}
+
+// The number of pools that already have this solution's word.
+pub spec fn count_kept(words: [Text], attempt: Attempt) -> Int {
+  require words.size == attempt.words.size
+
+  range_list(0, words.size).count(at => words[at] == attempt.words[at])
 }
 
 pub spec fn keeps_all(words: [Text], attempt: Attempt) -> Bool {
