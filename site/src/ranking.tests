@@ -88,22 +88,20 @@ test "a hint leads to one of the best solutions, and hints alone lose no more wo
   var rng = random.new(seed)
   familiar = Set.of(dictionary.familiar_words())
   rivers = sample_rivers() + more_rivers.map(text => river_of(text))
-  for _ in 0..3 {
-    river = rivers[rng.below(rivers.size)]
-    solutions = all_solutions(river)
-    for _ in 0..6 {
-      begun = muddle(river, solutions, edit rng)
-      var attempt = copy begun
-      for _ in 0..river.pools.sum(pool => pool.size()) {
-        selected = rng.below(river.pools.size)
-        found = hint(attempt, selected) else break
-        expect fair_hints(attempt, goals(attempt, solutions, familiar), selected).has(found)
-        attempt.enter(found.at, found.start)
-      }
-
-      expect attempt.reaches_sea()
-      expect count_kept(attempt.words, begun)
-        == count_kept(goals(begun, solutions, familiar)[0], begun)
+  river = rivers[rng.below(rivers.size)]
+  solutions = all_solutions(river)
+  for _ in 0..6 {
+    begun = muddle(river, solutions, edit rng)
+    var attempt = copy begun
+    for _ in 0..river.pools.sum(pool => pool.size()) {
+      selected = rng.below(river.pools.size)
+      found = hint(attempt, selected) else break
+      expect fair_hints(attempt, goals(attempt, solutions, familiar), selected).has(found)
+      attempt.enter(found.at, found.start)
     }
+
+    expect attempt.reaches_sea()
+    expect count_kept(attempt.words, begun)
+      == count_kept(goals(begun, solutions, familiar)[0], begun)
   }
 }

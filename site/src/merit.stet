@@ -1,0 +1,63 @@
+// How well a solution suits what the player has entered.
+import ./attempt { Attempt }
+
+// A solution's merit is the sum of its words'. Each field only breaks ties in those before it.
+pub data Merit {
+  kept: Int,
+  earliest_kept: Int,
+  earliest_starts: Int,
+  right_letters: Int,
+  answers: Int,
+}
+
+pub Merit is Ordered
+
+pub fn Merit.plus(self, other: Merit) -> Merit {
+  Merit {
+    kept: @kept + other.kept,
+    earliest_kept: @earliest_kept + other.earliest_kept,
+    earliest_starts: @earliest_starts + other.earliest_starts,
+    right_letters: @right_letters + other.right_letters,
+    answers: @answers + other.answers,
+  }
+}
+
+// A pool's precedence is more than those of all the later pools together, and a letter's worth is
+// more than those of all the letters in the pools that a hint would come to later.
+pub type Judge { pub readonly attempt: Attempt, precedence: List<Int>, letter_worth: List<Int> }
+
+pub fn Judge.new(attempt: Attempt, selected: Size) -> Judge {
+  claim result.attempt == attempt
+
+  count = attempt.words.size
+  var letter_worth = List.filled(count, 0), worth = 1
+  for step in reverse 0..count {
+    at = (selected + step) % count
+    letter_worth[at] = worth
+    worth *= attempt.words[at].size + 1
+  }
+
+  Judge { attempt, precedence: List.filled_by(count, at => 1 << (count - at)), letter_worth }
+}
+
+pub fn Judge.merit(self, at: Size, word: Str) -> Merit {
+  require at < @attempt.words.size
+  claim result.kept == Int(word == @attempt.words[at])
+
+  entered = @attempt.words[at]
+  right = shared_start(entered, word)
+  Merit {
+    kept: Int(word == entered),
+    earliest_kept: Int(word == entered) * @precedence[at],
+    earliest_starts: Int(right == entered.size) * @precedence[at],
+    right_letters: right * @letter_worth[at],
+    answers: Int(word == @attempt.river.pools[at].answer),
+  }
+}
+
+// Returns how many letters two words start with in common.
+pub fn shared_start(word: Str, other: Str) -> Size {
+  var size = 0
+  while size < min(word.size, other.size) and word[size] == other[size] { size += 1 }
+  size
+}
