@@ -208,3 +208,31 @@ test "a hint changes one word rather than three, whichever pool is selected" {
 
   expect advice_shown(tab) == "The river has reached the sea!"
 }
+
+test "a hint keeps a word whose only partner is rare" {
+  tab = open_tab("/?river=3")
+  tab.type("Spring 1", "awe")
+  for start in ["M", "MO", "MOD"] {
+    tab.click("Hint")
+    expect words_shown(tab) == ["AWE", start, "MEADOW"]
+    expect not tab.has_text(css("body"), "The hint found no way")
+  }
+
+  expect advice_shown(tab) == "The river has reached the sea!"
+}
+
+// Takes hints until the end, and returns the words that are then in the pools.
+fn finish_by_hints(tab: BrowserTab) -> List<Text> {
+  for _ in 0..30 {
+    if tab.is_visible("Hint") { tab.click("Hint") }
+  }
+
+  expect advice_shown(tab) == "The river has reached the sea!"
+  words_shown(tab)
+}
+
+test "hints keep a word that needs a rare one further down" {
+  tab = open_tab("/?river=15")
+  tab.type("Spring 3", "the")
+  expect finish_by_hints(tab) is ["SILT", "CAT", "THE", "CHEAT" | "TEACH", "ATHLETICS"]
+}
