@@ -12,6 +12,11 @@ const accepted_text: Str = embed "words/accepted.txt"
 const familiar = Selection(familiar_text)
 const familiar_text: Str = embed "words/familiar.txt"
 
+// The crude words among them, and the slurs that have a harmless sense too. A player may type one,
+// but the page never picks one.
+const offensive = Selection(offensive_text)
+const offensive_text: Str = embed "words/offensive.txt"
+
 // The list is meant to be complete up to this length. Beyond it, there are few but familiar words.
 pub const longest_guess = 9
 
@@ -92,6 +97,18 @@ pub fn familiar_words() -> List<Text> {
   claim every word in result { is_word(word) }
 
   familiar.words()
+}
+
+pub spec fn is_offensive(text: Str) -> Bool {
+  opaque
+
+  offensive.has(text)
+}
+
+pub fn offensive_words() -> List<Text> {
+  claim every text: Text { result.has(text) == is_offensive(text) }
+
+  offensive.words()
 }
 
 // Some of the accepted words. The build stops if a constant one has any other.

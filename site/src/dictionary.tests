@@ -94,3 +94,17 @@ test "so are the British forms that no ending gives, even past nine letters" {
     expect is_word(word)
   }
 }
+
+test "no offensive word is familiar, so no river is made of one" {
+  familiar = Set.of(familiar_words())
+  expect offensive_words().has("chink") and offensive_words().has("whore")
+  expect offensive_words().filter(word => familiar.has(word)) == []
+}
+
+test "the plural of an offensive word is listed too" {
+  listed = offensive_words()
+  plurals = listed.flat_map(word => ["{word}s", "{word}es"]).filter(word => is_word(word))
+
+  // These only look like plurals.
+  expect plurals.filter(word => not listed.has(word)) == ["assess", "crapes"]
+}
