@@ -1,7 +1,7 @@
 // Hints. A river can have many solutions, so a hint leads to one that keeps the player's own words
 // wherever it can.
 import ./attempt { Attempt, flows, is_kept }
-import ./dictionary { is_familiar, is_word }
+import ./dictionary { is_familiar, is_offensive, is_word }
 import ./merit { Judge, shared_start }
 import ./river { River, is_solution }
 import ./search
@@ -25,18 +25,37 @@ pub fn Hint.notice(self, attempt: Attempt) -> Text? {
   "The hint found no way to the sea with {word}."
 }
 
-// A solution that needs no rare word, apart from the river's own and the player's.
+// The page would be choosing this word, since it's neither the player's nor the river's own.
+pub spec fn is_brought_in(word: Str, attempt: Attempt, at: Int) -> Bool {
+  require 0 <= at < attempt.words.size
+
+  word != attempt.words[at] and word != attempt.river.pools[at].answer
+}
+
+// A solution that brings in no offensive word.
 pub spec fn is_in_reach(words: [Text], attempt: Attempt) -> Bool {
   is_solution(attempt.river, words) and every at, word in words {
-    is_familiar(word) or word == attempt.river.pools[at].answer or word == attempt.words[at]
+    not (is_brought_in(word, attempt, at) and is_offensive(word))
   }
 }
 
-// A solution in reach that keeps as many of the player's words as any does.
-pub spec fn is_nearest(goal: [Text], attempt: Attempt) -> Bool {
-  is_in_reach(goal, attempt) and every words: List<Text> {
-    if is_in_reach(words, attempt) { count_kept(words, attempt) <= count_kept(goal, attempt) }
+// A solution in reach that brings in no rare word.
+pub spec fn is_everyday(words: [Text], attempt: Attempt) -> Bool {
+  is_in_reach(words, attempt) and every at, word in words {
+    is_familiar(word) or not is_brought_in(word, attempt, at)
   }
+}
+
+// A solution in reach that keeps as many of the player's words as any does. It needs a rare word
+// only if it keeps more of them than any everyday one.
+pub spec fn is_nearest(goal: [Text], attempt: Attempt) -> Bool {
+  is_in_reach(goal, attempt)
+    and every words: List<Text> {
+      if is_in_reach(words, attempt) { count_kept(words, attempt) <= count_kept(goal, attempt) }
+    }
+    and (is_everyday(goal, attempt) or every words: List<Text> {
+      if is_everyday(words, attempt) { count_kept(words, attempt) < count_kept(goal, attempt) }
+    })
 }
 
 // The number of pools that already have this solution's word.

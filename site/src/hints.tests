@@ -35,13 +35,13 @@ fn finish_by_hints(take attempt: Attempt) -> List<Text> {
   attempt.words
 }
 
-test "hints keep the words of any solution, as long as the rest of it is familiar" {
+test "hints keep the words of any solution, as long as the rest of it isn't offensive" {
   set_time_limit(180s)
-  familiar = Set.of(dictionary.familiar_words())
+  offensive = Set.of(dictionary.offensive_words())
   for river in sample_rivers() {
     for solution in all_solutions(river) {
       for stage in stages_of(river, solution) {
-        if solution.any(word => not stage.words.has(word) and not familiar.has(word)) { continue }
+        if solution.any(word => not stage.words.has(word) and offensive.has(word)) { continue }
         finished = finish_by_hints(stage)
         for at, word in stage.words { expect word == "" or finished[at] == word }
       }

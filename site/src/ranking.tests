@@ -31,6 +31,10 @@ fn brought_in(words: [Text], attempt: Attempt) -> List<Text> {
   brought
 }
 
+fn count_rare(words: [Text], attempt: Attempt, familiar: Set<Text>) -> Int {
+  brought_in(words, attempt).count(word => not familiar.has(word))
+}
+
 fn shared_start(word: Str, entered: Str) -> Size {
   List.filled_by(entered.size, at => at).find_where(at => word[at] != entered[at]) else entered.size
 }
@@ -41,12 +45,15 @@ fn goals(
   take solutions: List<List<Text>>,
   familiar: Set<Text>,
 ) -> List<List<Text>> {
-  solutions.retain(words => brought_in(words, attempt).all(word => familiar.has(word)))
+  offensive = Set.of(dictionary.offensive_words())
+  solutions.retain(words => not brought_in(words, attempt).any(word => offensive.has(word)))
   keep_best(edit solutions, words => count_kept(words, attempt))
+  keep_best(edit solutions, words => Int(count_rare(words, attempt, familiar) == 0))
   for at, entered in attempt.words {
     keep_best(edit solutions, words => Int(words[at] == entered))
   }
 
+  keep_best(edit solutions, words => -count_rare(words, attempt, familiar))
   for at, entered in attempt.words {
     keep_best(edit solutions, words => Int(words[at].starts_with(entered)))
   }
@@ -76,9 +83,13 @@ fn muddle(river: River, solutions: [List<Text>], edit rng: Rng) -> Attempt {
   attempt
 }
 
+// Two rivers of the day, and some that have an offensive word among their solutions.
 const more_rivers: List<Text> = [
   "HOSPITABLE(slope-e(peel SO) habit(hi TAB))",
   "PERSPIRATION(repair-o(RIPE oar) piston(sin TOP))",
+  "ATTIRE(tie art)",
+  "ASSERT-e(sea rest)",
+  "ASSETS-e(sees sat)",
 ]
 
 test "a hint leads to one of the best solutions, and hints alone lose no more words than it does" (
