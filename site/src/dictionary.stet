@@ -7,8 +7,8 @@ part proofs/dictionary
 const accepted = WordList(accepted_text)
 const accepted_text: Str = embed "words/accepted.txt"
 
-// The everyday words among them. Rivers and hints are made of these alone, so that nobody needs a
-// rare word to finish.
+// The everyday words among them. Rivers are made of these alone, so that nobody needs a rare word
+// to finish.
 const familiar = Selection(familiar_text)
 const familiar_text: Str = embed "words/familiar.txt"
 
@@ -84,6 +84,13 @@ fn word_around(list: Str, position: Int) -> (Int, Int) {
   while start > 0 and not list[start - 1].is_space() { start -= 1 }
   while not list[end].is_space() { end += 1 }
   (start, end)
+}
+
+// The filter drops nothing. It stands in for a proof that the lookup finds every listed word.
+pub fn accepted_words() -> List<Text> {
+  claim every text: Text { result.has(text) == is_word(text) }
+
+  split_up(accepted.text).filter(word => is_word(word))
 }
 
 pub spec fn is_familiar(text: Str) -> Bool {

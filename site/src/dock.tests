@@ -236,3 +236,29 @@ test "hints keep a word that needs a rare one further down" {
   tab.type("Spring 3", "the")
   expect finish_by_hints(tab) is ["SILT", "CAT", "THE", "CHEAT" | "TEACH", "ATHLETICS"]
 }
+
+test "of two words that clash, hints keep the one that needs no rare partner" {
+  tab = open_tab("/?river=3")
+  expect finish_by_hints(tab) == ["DAM", "OWE", "MEADOW"]
+  tab.type("Spring 1", "awe")
+  expect finish_by_hints(tab) is ["DAM" | "MAD", "OWE", "MEADOW"]
+}
+
+test "a word that no solution has is still replaced" {
+  tab = open_tab("/?river=11")
+  tab.type("Spring 2", "met")
+  tab.click("Hint")
+  expect words_shown(tab)[1] == "T"
+  expect tab.is_visible("The hint found no way to the sea with MET.")
+}
+
+test "a crude word wins if it's typed, but hints never spell it out" {
+  tab = open_tab("/?map=T1RIRVJXSVNFKGhvc2Ugd3JpdGUp")
+  tab.type("Spring 1", "site")
+  tab.type("Spring 2", "whore")
+  expect advice_shown(tab) == "The river has reached the sea!"
+  tab.type("Spring 2", each("", "whor"))
+  familiar = dictionary.familiar_words()
+  finished = finish_by_hints(tab)
+  expect finished[0] != "SITE" and finished.all(word => familiar.has(word.lower_ascii()))
+}

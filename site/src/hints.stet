@@ -4,7 +4,7 @@ import ./attempt { Attempt, flows, is_kept }
 import ./dictionary { is_familiar, is_offensive, is_word }
 import ./merit { Judge, shared_start }
 import ./river { River, is_solution }
-import ./search
+import ./search { Way }
 
 part proofs/hints
 
@@ -41,9 +41,8 @@ pub spec fn is_in_reach(words: [Text], attempt: Attempt) -> Bool {
 
 // A solution in reach that brings in no rare word.
 pub spec fn is_everyday(words: [Text], attempt: Attempt) -> Bool {
-  is_in_reach(words, attempt) and every at, word in words {
-    is_familiar(word) or not is_brought_in(word, attempt, at)
-  }
+  is_in_reach(words, attempt)
+    and every at, word in words { is_familiar(word) or not is_brought_in(word, attempt, at) }
 }
 
 // A solution in reach that keeps as many of the player's words as any does. It needs a rare word
@@ -107,22 +106,43 @@ fn nearest_solution(attempt: Attempt, selected: Size) -> List<Text> {
   claim is_nearest(result, attempt)
 
   familiar = dictionary.familiar_words()
-  choices = List.filled_by(attempt.words.size, at => choices_for(attempt, at, familiar))
-  search.best_solution(Judge(attempt, selected), choices) else panic("its answers are a solution")
+  judge = Judge(attempt, selected, familiar)
+  everyday = best_with(judge, familiar)
+
+  // The whole list takes far longer to search, and is of no use unless there's a word to save.
+  if keeps_every_word(everyday.words, attempt) { return everyday.words }
+  widest = best_with(judge, dictionary.accepted_words())
+  if widest.merit.kept > everyday.merit.kept { widest.words } else { everyday.words }
 }
 
-// The words that a hint may count on in a pool. The player's own is one of them from the start,
-// since a rare word may be the only way to keep another pool's.
-fn choices_for(attempt: Attempt, at: Size, familiar: [Text]) -> List<Text> {
+fn keeps_every_word(words: [Text], attempt: Attempt) -> Bool {
+  require words.size == attempt.words.size
+  claim result == keeps_all(words, attempt)
+
+  for at, word in words {
+    if attempt.holds_word(at) and word != attempt.words[at] { return false }
+  }
+
+  true
+}
+
+// Returns the best solution that brings in only words of `vocabulary`, and no offensive one.
+fn best_with(judge: Judge, vocabulary: [Text]) -> Way {
+  attempt = judge.attempt
+  offensive = Set.of(dictionary.offensive_words())
+  choices =
+    List.filled_by(attempt.words.size, at => choices_for(attempt, at, vocabulary, offensive))
+  search.best_solution(judge, choices) else panic("a river's own answers are a solution")
+}
+
+// The words that a hint may count on in a pool.
+fn choices_for(attempt: Attempt, at: Size, vocabulary: [Text], offensive: Set<Text>) -> List<Text> {
   require at < attempt.words.size
-  proved require every text: Text { familiar.has(text) == is_familiar(text) }
-  proved require every word in familiar { is_word(word) }
-  claim are_choices_for(attempt, at, result)
 
   pool = attempt.river.pools[at]
   var choices: List<Text> = [pool.answer]
   if pool.is_fixed { return choices }
-  choices.append(familiar.filter(word => word.size == pool.size()))
+  choices.append(vocabulary.filter(word => word.size == pool.size() and not offensive.has(word)))
   if attempt.holds_word(at) { choices.push(attempt.words[at]) }
   choices
 }

@@ -24,6 +24,11 @@ test "two rare words are kept, though each needs the other" {
   expect hint(attempt, 3) == Hint { at: 3, start: "c" }
 }
 
+test "a crude word is hinted only as the river's own answer, and the player's own is kept" {
+  expect hint(attempt_of("ASSETS(set ass)", ["set", "as"]), 1) == Hint { at: 1, start: "ass" }
+  expect hint(attempt_of("OTHERWISE(hose write)", ["", "whore"]), 1)?.at == 0
+}
+
 // Takes hints until the end, and returns the words that are then in the pools.
 fn finish_by_hints(take attempt: Attempt) -> List<Text> {
   for _ in 0..attempt.river.pools.sum(pool => pool.size()) {
@@ -35,15 +40,33 @@ fn finish_by_hints(take attempt: Attempt) -> List<Text> {
   attempt.words
 }
 
-test "hints keep the words of any solution, as long as the rest of it isn't offensive" {
+test "hints keep the words of any solution, as long as the rest of it is familiar" {
+  set_time_limit(180s)
+  familiar = Set.of(dictionary.familiar_words())
+  river = sample_rivers()[each(0..sample_rivers().size)]
+  for solution in all_solutions(river) {
+    for stage in stages_of(river, solution) {
+      if solution.any(word => not stage.words.has(word) and not familiar.has(word)) { continue }
+      finished = finish_by_hints(stage)
+      for at, word in stage.words { expect word == "" or finished[at] == word }
+    }
+  }
+}
+
+test "no word that can win is wiped out, unless winning with it takes an offensive one" {
   set_time_limit(180s)
   offensive = Set.of(dictionary.offensive_words())
-  for river in sample_rivers() {
-    for solution in all_solutions(river) {
-      for stage in stages_of(river, solution) {
-        if solution.any(word => not stage.words.has(word) and offensive.has(word)) { continue }
-        finished = finish_by_hints(stage)
-        for at, word in stage.words { expect word == "" or finished[at] == word }
+  river = sample_rivers()[each(0..sample_rivers().size)]
+  var tried = Set<List<Text>>()
+  for solution in all_solutions(river) {
+    for stage in stages_of(river, solution) {
+      if solution.any(word => not stage.words.has(word) and offensive.has(word)) { continue }
+      if not tried.add(stage.words) { continue }
+
+      // A hint starts at the selected pool, so each word has its turn at being selected.
+      for at, pool in river.pools {
+        if pool.is_fixed or stage.words[at] == "" { continue }
+        if hint(stage, at) is some(found) { expect stage.words[found.at] == "" }
       }
     }
   }

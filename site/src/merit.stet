@@ -5,6 +5,7 @@ import ./attempt { Attempt }
 pub data Merit {
   kept: Int,
   earliest_kept: Int,
+  everyday: Int,
   earliest_starts: Int,
   right_letters: Int,
   answers: Int,
@@ -16,6 +17,7 @@ pub fn Merit.plus(self, other: Merit) -> Merit {
   Merit {
     kept: @kept + other.kept,
     earliest_kept: @earliest_kept + other.earliest_kept,
+    everyday: @everyday + other.everyday,
     earliest_starts: @earliest_starts + other.earliest_starts,
     right_letters: @right_letters + other.right_letters,
     answers: @answers + other.answers,
@@ -24,9 +26,14 @@ pub fn Merit.plus(self, other: Merit) -> Merit {
 
 // A pool's precedence is more than those of all the later pools together, and a letter's worth is
 // more than those of all the letters in the pools that a hint would come to later.
-pub type Judge { pub readonly attempt: Attempt, precedence: List<Int>, letter_worth: List<Int> }
+pub type Judge {
+  pub readonly attempt: Attempt,
+  familiar: Set<Text>,
+  precedence: List<Int>,
+  letter_worth: List<Int>,
+}
 
-pub fn Judge.new(attempt: Attempt, selected: Size) -> Judge {
+pub fn Judge.new(attempt: Attempt, selected: Size, familiar: [Text]) -> Judge {
   claim result.attempt == attempt
 
   count = attempt.words.size
@@ -37,21 +44,27 @@ pub fn Judge.new(attempt: Attempt, selected: Size) -> Judge {
     worth *= attempt.words[at].size + 1
   }
 
-  Judge { attempt, precedence: List.filled_by(count, at => 1 << (count - at)), letter_worth }
+  Judge {
+    attempt,
+    familiar: Set.of(familiar),
+    precedence: List.filled_by(count, at => 1 << (count - at)),
+    letter_worth,
+  }
 }
 
 pub fn Judge.merit(self, at: Size, word: Str) -> Merit {
   require at < @attempt.words.size
   claim result.kept == Int(word == @attempt.words[at])
 
-  entered = @attempt.words[at]
+  (entered, answer) = (@attempt.words[at], @attempt.river.pools[at].answer)
   right = shared_start(entered, word)
   Merit {
     kept: Int(word == entered),
     earliest_kept: Int(word == entered) * @precedence[at],
+    everyday: Int(word == entered or word == answer or @familiar.has(word)),
     earliest_starts: Int(right == entered.size) * @precedence[at],
     right_letters: right * @letter_worth[at],
-    answers: Int(word == @attempt.river.pools[at].answer),
+    answers: Int(word == answer),
   }
 }
 

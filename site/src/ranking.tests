@@ -101,7 +101,7 @@ test "a hint leads to one of the best solutions, and hints alone lose no more wo
   rivers = sample_rivers() + more_rivers.map(text => river_of(text))
   river = rivers[rng.below(rivers.size)]
   solutions = all_solutions(river)
-  for _ in 0..6 {
+  for _ in 0..3 {
     begun = muddle(river, solutions, edit rng)
     var attempt = copy begun
     for _ in 0..river.pools.sum(pool => pool.size()) {

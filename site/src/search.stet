@@ -6,15 +6,15 @@ import ./merit { Judge, Merit }
 import ./river { Meeting, River }
 
 // Words for one pool and all those upstream of it. What it has for the other pools means nothing.
-data Way { words: List<Text>, merit: Merit }
+pub data Way { words: List<Text>, merit: Merit }
 
 // The ways to one pool, filed under the fingerprint of their word there.
 type Ways = Map<Int, List<Way>>
 
 // Picks one of its choices for each pool, so that the water reaches the sea with the most merit.
-pub fn best_solution(judge: Judge, choices: [List<Text>]) -> List<Text>? {
+pub fn best_solution(judge: Judge, choices: [List<Text>]) -> Way? {
   ways = ways_to(judge, choices, judge.attempt.river.mouth()).values().flat_map(it => it)
-  (try ways.max_by(way => way.merit)).words
+  ways.max_by(way => way.merit)
 }
 
 fn ways_to(judge: Judge, choices: [List<Text>], at: Size) -> Ways {
