@@ -55,6 +55,13 @@ pub spec fn is_kept(words: [Text], attempt: Attempt, at: Int) -> Bool {
   not attempt.holds_word(at) or words[at] == attempt.words[at]
 }
 
+// The number of pools that already have this solution's word.
+pub spec fn count_kept(words: [Text], attempt: Attempt) -> Int {
+  require words.size == attempt.words.size
+
+  range_list(0, words.size).count(at => words[at] == attempt.words[at])
+}
+
 // Compares a junction with its tributaries as they stand, finished or not. A spring has no balance.
 pub fn Attempt.balance_at(self, at: Size) -> Balance? {
   require at < @words.size

@@ -1,7 +1,7 @@
 // A number for a set of letters, whatever their order. Fingerprints add up as the letters do, so
 // the words that could meet to make another can be looked up. Different letters may share one.
 import random
-import ./letters { adds_up, is_within }
+import ./letters { adds_up, is_within, sizes_follow_counts }
 
 part proofs/fingerprint
 
@@ -48,5 +48,14 @@ fn add_parts(edit found: List<Int>, letters: [u8], count: Size, size: Size, take
   } else if size <= count {
     add_parts(edit found, letters, count - 1, size - 1, taken + Int(weights[letters[count - 1]]))
     add_parts(edit found, letters, count - 1, size, taken)
+  }
+
+  prove every part: List<u8> {
+    if part.size == size and is_within(part, letters[..count]) {
+      found.has(taken + weight_of(part))
+    }
+  } by {
+    sizes_follow_counts(part, letters[..count])
+    if size > 0 { takes_or_leaves_last(part, letters, count) }
   }
 }

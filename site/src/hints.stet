@@ -1,10 +1,10 @@
 // Hints. A river can have many solutions, so a hint leads to one that keeps the player's own words
 // wherever it can.
-import ./attempt { Attempt, flows, is_kept }
+import ./attempt { Attempt, count_kept, flows, is_kept }
 import ./dictionary { is_familiar, is_offensive, is_word }
 import ./merit { Judge, shared_start }
 import ./river { River, is_solution }
-import ./search { Way }
+import ./search { Way, all_fit, fits, is_among }
 
 part proofs/hints
 
@@ -57,13 +57,6 @@ pub spec fn is_nearest(goal: [Text], attempt: Attempt) -> Bool {
     })
 }
 
-// The number of pools that already have this solution's word.
-pub spec fn count_kept(words: [Text], attempt: Attempt) -> Int {
-  require words.size == attempt.words.size
-
-  range_list(0, words.size).count(at => words[at] == attempt.words[at])
-}
-
 pub spec fn keeps_all(words: [Text], attempt: Attempt) -> Bool {
   require words.size == attempt.words.size
 
@@ -91,8 +84,19 @@ pub fn hint(attempt: Attempt, selected: Size) -> Hint? {
     }
   }
 
+  // It never fills a pool with an offensive word, unless that's the river's own answer there.
+  claim if result is some(found) and found.start.size == attempt.river.pools[found.at].size() {
+    not is_offensive(found.start) or found.start == attempt.river.pools[found.at].answer
+  }
+
   if attempt.reaches_sea() { return none }
   goal = nearest_solution(attempt, selected)
+  prove every words: List<Text> {
+    if is_in_reach(words, attempt) and keeps_all(words, attempt) { keeps_all(goal, attempt) }
+  } by {
+    keeping_all_is_most(words, goal, attempt)
+  }
+
   for step in 0..attempt.words.size {
     at = (selected + step) % attempt.words.size
     if attempt.words[at] == goal[at] { continue }
@@ -128,6 +132,15 @@ fn keeps_every_word(words: [Text], attempt: Attempt) -> Bool {
 
 // Returns the best solution that brings in only words of `vocabulary`, and no offensive one.
 fn best_with(judge: Judge, vocabulary: [Text]) -> Way {
+  proved require every word in vocabulary { is_word(word) }
+  claim is_made_from(result.words, judge.attempt, vocabulary)
+  claim result.merit.kept == count_kept(result.words, judge.attempt)
+  claim every words: List<Text> {
+    if is_made_from(words, judge.attempt, vocabulary) {
+      count_kept(words, judge.attempt) <= result.merit.kept
+    }
+  }
+
   attempt = judge.attempt
   offensive = Set.of(dictionary.offensive_words())
   choices =
@@ -138,6 +151,9 @@ fn best_with(judge: Judge, vocabulary: [Text]) -> Way {
 // The words that a hint may count on in a pool.
 fn choices_for(attempt: Attempt, at: Size, vocabulary: [Text], offensive: Set<Text>) -> List<Text> {
   require at < attempt.words.size
+  proved require every word in vocabulary { is_word(word) }
+  proved require every text: Text { offensive.has(text) == is_offensive(text) }
+  claim are_choices_for(attempt, at, vocabulary, result)
 
   pool = attempt.river.pools[at]
   var choices: List<Text> = [pool.answer]

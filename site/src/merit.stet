@@ -14,6 +14,8 @@ pub data Merit {
 pub Merit is Ordered
 
 pub fn Merit.plus(self, other: Merit) -> Merit {
+  claim result.kept == @kept + other.kept
+
   Merit {
     kept: @kept + other.kept,
     earliest_kept: @earliest_kept + other.earliest_kept,
@@ -70,6 +72,9 @@ pub fn Judge.merit(self, at: Size, word: Str) -> Merit {
 
 // Returns how many letters two words start with in common.
 pub fn shared_start(word: Str, other: Str) -> Size {
+  claim result <= min(word.size, other.size) and word.bytes[..result] == other.bytes[..result]
+  claim result == min(word.size, other.size) or word[result] != other[result]
+
   var size = 0
   while size < min(word.size, other.size) and word[size] == other[size] { size += 1 }
   size
