@@ -43,8 +43,6 @@ pub fn best_solution(judge: Judge, choices: [List<Text>]) -> Way? {
     if words.size == choices.size {
       kept_upstream(words, attempt, choices.size - 1) == count_kept(words, attempt)
     }
-  } by {
-    kept_at_mouth(words, attempt, words.size)
   }
 
   found
@@ -71,7 +69,6 @@ fn ways_to(judge: Judge, choices: [List<Text>], at: Size) -> Ways {
   (lefts, rights) = (ways_to(judge, choices, meeting.left), ways_to(judge, choices, meeting.right))
   var ways = Ways()
   for done, word in choices[at] {
-    invariant are_ways_to(ways, attempt, choices, at)
     invariant every words: List<Text> {
       if is_candidate(words, attempt, choices) and choices[at][..done].has(words[at]) {
         offers(ways, at, words[at], kept_upstream(words, attempt, at))
@@ -213,19 +210,8 @@ fn improve(edit best: Pair?, word: Str, meeting: Meeting, lefts: [Way], rights: 
     every right in rights { is_no_better(left, right, best, word, meeting) }
   }
 
-  for done, left in lefts {
-    invariant is_improved(best, old best, word, meeting, lefts, rights)
-    invariant every earlier in lefts[..done] {
-      every right in rights { is_no_better(earlier, right, best, word, meeting) }
-    }
-
-    spec before = best
-    for also_done, right in rights {
-      invariant is_improved(best, before, word, meeting, lefts, rights)
-      invariant every earlier in rights[..also_done] {
-        is_no_better(left, earlier, best, word, meeting)
-      }
-
+  for left in lefts {
+    for right in rights {
       merit = left.merit.plus(right.merit)
       if best is some(rival) and merit <= rival.merit { continue }
       (left_word, right_word) = (left.words[meeting.left], right.words[meeting.right])

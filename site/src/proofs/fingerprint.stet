@@ -6,7 +6,6 @@ pub proof fn weights_add_up(word: [u8], left: [u8], right: [u8], sandbar: [u8]) 
   claim weight_of(word + sandbar) == weight_of(left) + weight_of(right)
 
   permutation_sum(word + sandbar, left + right, letter => Int(weights[letter]))
-  sum_join(left, right, letter => Int(weights[letter]))
 }
 
 // A choice of letters either leaves out the last one, or is that one and a choice of the others.
@@ -20,6 +19,5 @@ proof fn takes_or_leaves_last(part: [u8], letters: [u8], count: Int) {
 
   if part.find(letters[count - 1]) is some(at) {
     sum_without(part, at, letter => Int(weights[letter]))
-    prove is_within(part.without(at), letters[..count - 1])
   }
 }

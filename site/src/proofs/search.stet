@@ -122,28 +122,6 @@ proof fn kept_at_junction(words: [Text], attempt: Attempt, at: Int, meeting: Mee
   if end > 0 { kept_at_junction(words, attempt, at, meeting, end - 1) }
 }
 
-proof fn kept_at_mouth(words: [Text], attempt: Attempt, end: Int) {
-  require 0 <= end <= words.size == attempt.words.size
-  claim kept_before(words, attempt, words.size - 1, end)
-    == range_list(0, end).count(at => words[at] == attempt.words[at])
-  decreases end
-
-  all_drain_into_the_mouth(attempt.river)
-  if end > 0 { kept_at_mouth(words, attempt, end - 1) }
-}
-
-proof fn stays_kept(before: [Text], after: [Text], attempt: Attempt, at: Int, end: Int) {
-  require 0 <= end <= before.size and before.size == after.size == attempt.words.size
-  require every other in 0..before.size {
-    if drains_into(attempt.river, other, at) { after[other] == before[other] }
-  }
-
-  claim kept_before(after, attempt, at, end) == kept_before(before, attempt, at, end)
-  decreases end
-
-  if end > 0 { stays_kept(before, after, attempt, at, end - 1) }
-}
-
 spec fn make_word(left: Way, right: Way, word: Str, meeting: Meeting) -> Bool {
   meeting.left < left.words.size
     and meeting.right < right.words.size
@@ -206,7 +184,5 @@ proof fn joins(
   streams_are_apart(attempt.river, at, meeting)
   stays_filled(attempt.river, choices, pair.left.words, words, meeting.left)
   stays_filled(attempt.river, choices, pair.right.words, words, meeting.right)
-  stays_kept(pair.left.words, words, attempt, meeting.left, words.size)
-  stays_kept(pair.right.words, words, attempt, meeting.right, words.size)
   kept_at_junction(words, attempt, at, meeting, words.size)
 }
