@@ -1,3 +1,4 @@
+import random
 import test_tabs { BrowserTab, css, open_blank_tab, wait }
 
 with test_tabs
@@ -31,4 +32,80 @@ test "on a phone held sideways, a tapped letter goes into a pool that can be see
   expect not shows_selection(tab)
   tab.tap(css(".letter", text: "A"))
   expect tab.value("Junction 2") == "a" and shows_selection(tab)
+}
+
+type Move =
+  | tap_letter
+  | take_back
+  | type_letter
+  | backspace
+  | hint
+  | choose_river
+  | go_back
+  | reload
+
+// Returns false if the move can't be made just now.
+fn make_move(tab: BrowserTab, move: Move, river: Int) -> Bool {
+  match move {
+    :tap_letter => {
+      letter = css(".letter:nth-child(1 of :enabled)")
+      if tab.count(letter) == 0 { return false }
+      tab.tap(letter)
+    }
+    :take_back => {
+      if tab.count(css("[title='Take back a letter']:enabled")) == 0 { return false }
+      tab.tap("Take back a letter")
+    }
+    :type_letter => tab.press("q")
+    :backspace => tab.press("backspace")
+    :hint => tab.tap("Hint")
+    :choose_river | :go_back => {
+      tab.tap("Rivers")
+      tab.tap(css(".chooser li:nth-child({river}) button"))
+      if move == :go_back { tab.back() }
+    }
+    :reload => tab.reload()
+  }
+
+  true
+}
+
+test "wherever the map was scrolled to, each move brings the selected pool into view" {
+  set_time_limit(180s)
+  (width, height) = each((844, 390), (568, 320), (320, 568), (1280, 480))
+  var rng = random.new(width), moves: List<Move> = Move.all[..] + Move.all
+  rng.shuffle(edit moves)
+  tab = open_phone("/?river=16", width, height)
+  expect shows_selection(tab)
+  for move in moves {
+    scroll(tab, if rng.chance(0.5) { 2000.0 } else { -2000.0 })
+    if not make_move(tab, move, rng.between(11, 16)) { continue }
+    wait(1s)
+    expect (move, shows_selection(tab)) == (move, true)
+  }
+}
+
+fn map_top(tab: BrowserTab) -> F64 { tab.bounding_box(css(".map")).y }
+
+test "otherwise the map stays where the player scrolled it" {
+  set_time_limit(120s)
+  tab = open_phone("/?river=14", 844, 390)
+  tab.tap("Hint")
+  scroll(tab, -2000.0)
+  top = map_top(tab)
+  tab.tap("Shuffle")
+  tab.tap("Start over")
+  wait(2s)
+  expect map_top(tab) == top and not shows_selection(tab)
+}
+
+test "a map that fits the window doesn't move" {
+  set_time_limit(120s)
+  (width, height) = each((1280, 900), (390, 844))
+  tab = open_phone("/?river=14", width, height)
+  top = map_top(tab)
+  for move in [Move.tap_letter, :take_back, :hint, :hint] {
+    expect make_move(tab, move, 14)
+    expect tab.bounding_box(css(".page")).y == 0.0 and map_top(tab) == top
+  }
 }
