@@ -35,7 +35,13 @@ pub live selected: Size = match @picked {
   else => advice.first_pool(@attempt)
 }
 
-pub fn go(trip: Trip) { router.push(trip.address()) }
+// Counts the times that the player has chosen a river, or changed a pool by a letter or a hint.
+pub var move_count = 0
+
+pub fn go(trip: Trip) {
+  router.push(trip.address())
+  @move_count += 1
+}
 
 pub fn explore(grade: Grade) -> Trip { :uncharted(making.make(grade, Random.below(1_000_000_000))) }
 
@@ -57,6 +63,7 @@ pub fn enter(at: Size, typed: Str) {
   select(at)
   current = copy @river
   @saved.change(it => it.enter(current, at, typed))
+  @move_count += 1
 }
 
 pub fn add_letter(letter: Str) { enter(@selected, "{@attempt.words[@selected]}{letter}") }
@@ -72,6 +79,7 @@ pub fn take_hint() {
   select(hint.at)
   current = copy @river
   @saved.change(it => it.take_hint(current, hint))
+  @move_count += 1
 }
 
 pub action start_over() {

@@ -1,8 +1,11 @@
 // The map: streams drawn in SVG, with the pools' tiles laid over them in HTML.
+import browser
+import page
 import ./attempt { Attempt }
 import ./duck { Duck }
 import ./finale { Rainbow, Whale }
 import ./flow { Flow }
+import ./game
 import ./layout { Layout }
 import ./pool { PoolTiles }
 import ./scenery { Beach, Land, Sea }
@@ -28,6 +31,16 @@ pub view RiverMap(attempt: Attempt, width: F64, height: F64) {
     }
   }
 
+  task follow_moves {
+    restart on game.move_count
+
+    if width >= roomy_width and @plan.height <= height { return }
+
+    // By the next frame the move is drawn, and Back has restored the old scroll position.
+    _ = await Window.next_frame()
+    bring_into_view(game.selected)
+  }
+
   <div
     class="map"
     style.height="{@plan.height}px"
@@ -51,6 +64,25 @@ pub view RiverMap(attempt: Attempt, width: F64, height: F64) {
     </svg>
     for at, spot in @plan.spots key at { <PoolTiles attempt={attempt} at={at} spot={spot}/> }
   </div>
+}
+
+// From this width up, the heading and the dock keep to their usual heights, so a map that's no
+// taller than it was asked to be is all in view. Not measuring it lets most tests do without
+// Chromium.
+const roomy_width = 1000.0
+
+// This leaves room for the ring around a pool.
+const clearance = 8.0
+
+// Scrolls just far enough to show a pool and its signs above the dock, which covers the bottom of
+// the window. If there isn't room for them all, the top of them is shown.
+fn bring_into_view(at: Size) {
+  (some(tiles), some(dock)) = (page.rect("#pool-{at}"), page.rect("footer")) else return
+  highest = page.rect("#pool-{at} .sandbar") else tiles
+  lowest = page.rect("#pool-{at} .notes") else tiles
+  hidden_by_dock = max(lowest.y + lowest.height + clearance - dock.y, 0.0)
+  distance = min(hidden_by_dock, highest.y - clearance)
+  if distance != 0.0 { window.scroll_by(0.0, distance) }
 }
 
 // The bank is the same shape as the bed, drawn first and a little larger.

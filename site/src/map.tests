@@ -60,9 +60,10 @@ fn make_move(tab: BrowserTab, move: Move, river: Int) -> Bool {
     :backspace => tab.press("backspace")
     :hint => tab.tap("Hint")
     :choose_river | :go_back => {
+      before = tab.address()
       tab.tap("Rivers")
       tab.tap(css(".chooser li:nth-child({river}) button"))
-      if move == :go_back { tab.back() }
+      if move == :go_back and tab.address() != before { tab.back() }
     }
     :reload => tab.reload()
   }
@@ -72,17 +73,20 @@ fn make_move(tab: BrowserTab, move: Move, river: Int) -> Bool {
 
 test "wherever the map was scrolled to, each move brings the selected pool into view" {
   set_time_limit(180s)
-  (width, height) = each((844, 390), (568, 320), (320, 568), (1280, 480))
+  (width, height) = each((844, 390), (568, 320), (320, 568), (1280, 480), (1000, 730))
   var rng = random.new(width), moves: List<Move> = Move.all[..] + Move.all
   rng.shuffle(edit moves)
   tab = open_phone("/?river=16", width, height)
   expect shows_selection(tab)
+  var left_hidden = List<Move>()
   for move in moves {
     scroll(tab, if rng.chance(0.5) { 2000.0 } else { -2000.0 })
     if not make_move(tab, move, rng.between(11, 16)) { continue }
     wait(1s)
-    expect (move, shows_selection(tab)) == (move, true)
+    if not shows_selection(tab) { left_hidden.push(move) }
   }
+
+  expect left_hidden == []
 }
 
 fn map_top(tab: BrowserTab) -> F64 { tab.bounding_box(css(".map")).y }
