@@ -1,3 +1,4 @@
+import codec
 import json
 import random
 import test_tabs { BrowserTab, css, open_tab }
@@ -261,4 +262,14 @@ test "a crude word wins if it's typed, but hints never spell it out" {
   familiar = dictionary.familiar_words()
   finished = finish_by_hints(tab)
   expect finished[0] != "SITE" and finished.all(word => familiar.has(word.lower_ascii()))
+}
+
+test "Shuffle doesn't spell out a crude word" {
+  tab = open_tab("/?map={codec.base64_url("ATTIRE(tie art)")}")
+  tab.type("Spring 1", "ear")
+  tab.click("Spring 2")
+  for _ in 0..12 {
+    tab.click("Shuffle")
+    expect tray(tab) is "ITT" | "TTI"
+  }
 }
