@@ -273,3 +273,14 @@ test "Shuffle doesn't spell out a crude word" {
     expect tray(tab) is "ITT" | "TTI"
   }
 }
+
+test "the tray keeps its letters, and never spells an offensive word, shuffled or not" {
+  set_time_limit(120s)
+  offensive = dictionary.offensive_words()
+  for word in offensive.filter(it => it.size <= 6) {
+    for shuffles in 0..20 {
+      order = shuffled(word.bytes.sorted(), shuffles)
+      expect order.sorted() == word.bytes.sorted() and not offensive.has(order.utf8_lossy())
+    }
+  }
+}
