@@ -12,9 +12,9 @@ const accepted_text: Str = embed "words/accepted.txt"
 const familiar = Selection(familiar_text)
 const familiar_text: Str = embed "words/familiar.txt"
 
-// The crude words among them, and the slurs that have a harmless sense too. A player may type one,
-// but the page never picks one.
-const offensive = Selection(offensive_text)
+// Crude words and slurs, which the page never picks. Most are accepted if a player types them. The
+// others are short enough for a shuffle to spell by chance.
+const offensive = WordList(offensive_text)
 const offensive_text: Str = embed "words/offensive.txt"
 
 // The list is meant to be complete up to this length. Beyond it, there are few but familiar words.
@@ -109,13 +109,13 @@ pub fn familiar_words() -> List<Text> {
 pub spec fn is_offensive(text: Str) -> Bool {
   opaque
 
-  offensive.has(text)
+  offensive.text.bytes.word_list().has(text.bytes)
 }
 
 pub fn offensive_words() -> List<Text> {
   claim every text: Text { result.has(text) == is_offensive(text) }
 
-  offensive.words()
+  split_up(offensive.text)
 }
 
 // Some of the accepted words. The build stops if a constant one has any other.

@@ -106,5 +106,5 @@ test "the plural of an offensive word is listed too" {
   plurals = listed.flat_map(word => ["{word}s", "{word}es"]).filter(word => is_word(word))
 
   // These only look like plurals.
-  expect plurals.filter(word => not listed.has(word)) == ["assess", "crapes"]
+  expect plurals.filter(word => not listed.has(word)) == ["assess", "crapes", "japes", "spices"]
 }

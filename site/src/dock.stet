@@ -3,6 +3,7 @@ import icons { Icon }
 import random
 import ./advice
 import ./attempt { Attempt }
+import ./dictionary
 import ./game
 import ./letters { capitals }
 
@@ -82,9 +83,12 @@ view Tray(attempt: Attempt, at: Size) {
   }
 }
 
+// Letters that happen to spell an offensive word are shuffled again.
 fn shuffled(take letters: List<u8>, shuffles: Int) -> List<u8> {
   var rng = random.new(shuffles)
   if shuffles > 0 { rng.shuffle(edit letters) }
+  offensive = dictionary.offensive_words()
+  while offensive.has(letters.utf8_lossy()) { rng.shuffle(edit letters) }
   letters
 }
 
