@@ -114,6 +114,13 @@ test "of two words that clash, the first is kept, and a whole word comes before 
   expect finish_by_hints(attempt_of("MEADOW(dam owe)", ["mo", "mad"]))[1] == "mad"
 }
 
+test "a rare word that saves one of the player's doesn't let in another for a mere start" {
+  attempt = attempt_of("DOWNSTREAM-e(MEADOW(dam owe) stern)", ["awe", "", "", "ter"])
+  expect dictionary.is_word("terns")
+  expect finish_by_hints(attempt) == ["awe", "mod", "meadow", "stern", "downstream"]
+  expect hint(attempt, 3) == Hint { at: 3, start: "s" }
+}
+
 test "a word that leads nowhere is replaced" {
   expect hint(attempt_of("PIRATE(tea RIP)", ["zoo"]), 0) == Hint { at: 0, start: "t" }
 }

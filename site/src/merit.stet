@@ -3,11 +3,17 @@ import ./attempt { Attempt }
 
 // A solution's merit is the sum of its words'. Each field only breaks ties in those before it.
 pub data Merit {
+  // How many of the player's whole words it keeps.
   kept: Int,
+  // Which ones they are, counting from upstream on the left.
   earliest_kept: Int,
+  // How many of its words aren't rare. This comes before starts, which aren't worth a rare word.
   everyday: Int,
+  // Which half-typed words it goes on with.
   earliest_starts: Int,
+  // How much it keeps of the starts of mistyped or replaced words.
   right_letters: Int,
+  // How many of the river's own answers it has.
   answers: Int,
 }
 
