@@ -54,6 +54,32 @@ test "a word that has a harmless sense too is accepted, and so is a crude one" {
   for word in ["chink", "chinks", "dyke", "retard", "squawk", "whore"] { expect is_word(word) }
 }
 
+// These are all in the list's source. They made dead ends look alive.
+const jargon = """
+  blammo bletch blivet blivets bloatware bogon bogosity boxen builtin copyleft crayola crayolas
+  cruft crufted crufts crufty datatype dding delint delinted delinting diff diffed diffing diffs
+  flamage foo foobar ftpers ftping gonk gonks grep grepped grepping greps grok grokked grokking
+  groks groupware grue grues hackish hotlink hotlinks inced incing ioctl kluge kluged kluges lexer
+  lexers linefeed lolcat lolcats macrology mailbomb mailbombs microcode munged munging mungs nagware
+  neophilia newline newlines nonempty notwork notworks nybble nybbles overclock payware pessimal
+  phreaking pwn pwned pwning pwns quine quines recompile refactor refactors regex regexp regexps
+  scrog scrogs segfault segfaults smurf smurfs snarf snarfed snarfing snarfs stdio superuser
+  sysadmin sysadmins sysop sysops tarball tarballs telnet wabbit wabbits waldo waldoes waldos
+  wannabee wannabees warez wetware wetwares womble wombles xrefs xterm zorch
+  """
+
+const scraps = """
+  abbrev abbrevs alt alts approx assoc cal cardiae colloq com contd deaves div equiv fer ibid illus
+  imper imperf instr interj intrans jun mantoes min mun mus novene oecus oms phys piing poss pres
+  prev prob reg reorg reorged reorging reorgs sades sci sens sises soc suppl transl treas vars vols
+  zenned zens
+  """
+
+test "computer jargon and scraps aren't accepted, though everyday computer words are" {
+  expect "{jargon} {scraps}".words().list().filter(word => is_word(word)) == []
+  for word in "blog byte download email login modem pixel".words() { expect is_word(word) }
+}
+
 // An American spelling, and then the British one.
 const spellings = """
   aging/ageing airfoil/aerofoil airplane/aeroplane aluminum/aluminium among/amongst anemia/anaemia

@@ -1,7 +1,7 @@
 aah aardvark aardvarks aback abacus abacuses abaft abalone abalones abandon abandoned abandonment
 abandons abase abased abasement abases abash abashed abashedly abashes abashing abashment abasing
 abate abated abatement abates abating abattoir abattoirs abbe abbes abbess abbesses abbey abbeys
-abbot abbots abbrev abbrevs abdicate abdicated abdicates abdomen abdomens abdominal abduct abducted
+abbot abbots abdicate abdicated abdicates abdomen abdomens abdominal abduct abducted
 abductee abductees abducting abduction abductor abductors abducts abeam abed aberrant abet abets
 abetted abetting abettor abettors abeyance abhor abhorred abhorrent abhorring abhors abidance abide
 abides abiding abidingly abilities ability abject abjection abjectly abjure abjured abjurer abjurers
@@ -100,10 +100,10 @@ allowance allowed allowing allows alloy alloyed alloying alloys allspice allude 
 alluding allure allured allures alluring allusion allusions allusive alluvial alluvium alluviums
 ally allying almanac almanacs almighty almond almonds almoner almoners almost alms almshouse aloe
 aloes aloft aloha alohas alone along alongside aloof aloofly aloofness aloud alp alpaca alpacas
-alpha alphabet alphabets alphas alpine alpines alps already alright also alt altar altars alter
+alpha alphabet alphabets alphas alpine alpines alps already alright also altar altars alter
 alterable alteration altered altering alternate alternative alters although altimeter altitude
 altitudes alto altogether altos altruism altruist
-altruists alts alum alumina aluminium aluminum alumna
+altruists alum alumina aluminium aluminum alumna
 alumnae alumni alumnus alums alveolar alveolars always am amalgam amalgams amaranth amaranths
 amaretto amaryllis amass amassed amasses amassing amateur amateurs amatory amaze amazed amazement
 amazes amazing amazingly amazon amazonian amazons ambassador amber ambergris ambiance ambiances
@@ -167,7 +167,7 @@ applet applets appliance applicant application applied applier appliers applies 
 appliques apply applying appoint appointed appointee appointment appoints apportion appose apposed
 apposes apposing apposite appraisal appraise appraised appraiser appraises appreciate apprehend
 apprentice apprise apprised apprises apprising approach appropriate approval approvals approve
-approved approves approving approx approximate apps apricot apricots apron aprons apropos apse apses
+approved approves approving approximate apps apricot apricots apron aprons apropos apse apses
 apt apter aptest aptitude aptitudes aptly aptness aqua aqualung aqualungs aquanaut aquanauts
 aquaplane aquarium aquariums aquas aquatic aquatics aquatint aquatints aquavit aqueduct aqueducts
 aqueous aquifer aquifers aquiline arabesque arability arable arachnid arachnids arbiter arbiters
@@ -204,7 +204,7 @@ assails assassin assassins assault assaulted assaulter assaults assay assayed as
 assaying assays assemble assembled assembler assembles assembly assent assented assenting assents
 assert asserted asserting assertion assertive asserts asses assess assessed assesses assessing
 assessor assessors asset assets assiduity assiduous assign assigned assigner assigners assigning
-assignor assignors assigns assist assistant assisted assisting assists assize assizes assoc
+assignor assignors assigns assist assistant assisted assisting assists assize assizes
 associate association assonance assonant assonants assort assorted assorting assortment assorts
 assuage assuaged assuages assuaging assumable assume assumed assumes assuming assurance assure
 assured assuredly assureds assures assuring astatine aster asterisk asterisks astern asteroid
@@ -386,7 +386,7 @@ blab blabbed blabber blabbered blabbers blabbing blabs black blackball blackberr
 blackboard blackcurrant blacked blacken blackened blackens blacker blackest blackhead blacking
 blackish blackjack blackleg blacklegs blacklist blackly blackmail blackness blackout blackouts
 blacks blacksmith blacktop blacktops bladder bladders blade bladed blades blag blagged blagging
-blags blah blahs blamable blame blameable blamed blameless blamer blames blaming blammo blanch
+blags blah blahs blamable blame blameable blamed blameless blamer blames blaming blanch
 blanched blanches blanching bland blander blandest blandish blandly blandness blank blanked blanker
 blankest blanket blanketed blankets blanking blankly blankness blanks blare blared blares blaring
 blarney blarneyed blarneys blase blaspheme blasphemy blast blasted blaster blasters blasting
@@ -396,12 +396,12 @@ bleachers bleaches bleaching bleak bleaker bleakest bleakly bleakness blear blea
 blearily bleary bleat bleated bleating bleats bled bleed bleeder bleeders bleeding bleeds bleep
 bleeped bleeper bleepers bleeping bleeps blemish blemished blemishes blench blenched blenches
 blenching blend blended blender blenders blending blends bless blessed blessedly blesses blessing
-blessings bletch blew blight blighted blighter blighters blighting blights blimey blimp blimpish
+blessings blew blight blighted blighter blighters blighting blights blimey blimp blimpish
 blimps blind blinded blinder blinders blindest blindfold blinding blindly blindness blinds blindside
 bling blini blinis blink blinked blinker blinkered blinkers blinking blinks blintz blintze blintzes
 blip blips bliss blissful blister blistered blisters blistery blithe blithely blither blithest blitz
-blitzed blitzes blitzing blivet blivets blizzard blizzards bloat bloated bloater bloaters bloating
-bloats bloatware blob blobbed blobbing blobs bloc block blockade blockaded blockader blockades
+blitzed blitzes blitzing blizzard blizzards bloat bloated bloater bloaters bloating
+bloats blob blobbed blobbing blobs bloc block blockade blockaded blockader blockades
 blockage blockages blocked blocker blockers blockhead blocking blocks blocs blog blogged blogger
 bloggers blogging blogs bloke blokes blokish blond blonde blonder blondes blondest blondish
 blondness blonds blood bloodbath blooded bloodied bloodier bloodies bloodiest bloodily blooding
@@ -425,7 +425,7 @@ bobbled bobbles bobbling bobby bobcat bobcats bobolink bobolinks bobs bobsled bo
 bobtail bobtails bobwhite bobwhites boccie bock bod bodacious bode boded bodega bodegas bodes bodge
 bodged bodges bodging bodice bodices bodied bodies bodily boding bodkin bodkins bods body bodyguard
 bodysuit bodysuits bodywork boffin boffins boffo bog bogey bogeyed bogeying bogeyman bogeymen bogeys
-bogged boggier boggiest bogging boggle boggled boggles boggling boggy bogie bogies bogon bogosity
+bogged boggier boggiest bogging boggle boggled boggles boggling boggy bogie bogies
 bogs bogus bogyman bogymen bohemian bohemians boil boiled boiler boilers boiling boilings boils
 boink boinked boinking boinks bola bolas bold bolder boldest boldface boldfaced boldly boldness bole
 bolero boleros boles bolivar bolivares bolivars boll bollard bollards bollix bollixed bollixes
@@ -457,7 +457,7 @@ bounded bounden bounder bounders bounding boundless bounds bounteous bounties bo
 bouquet bouquets bourbon bourbons bourgeois bout boutique boutiques bouts bouzouki bouzoukis bovine
 bovines bovver bow bowed bowel bowels bower bowers bowing bowl bowled bowleg bowlegged bowlegs
 bowler bowlers bowlful bowlfuls bowline bowlines bowling bowls bowman bowmen bows bowsprit bowsprits
-bowstring bowwow bowwows box boxcar boxcars boxed boxen boxer boxers boxes boxier boxiest boxing
+bowstring bowwow bowwows box boxcar boxcars boxed boxer boxers boxes boxier boxiest boxing
 boxlike boxroom boxrooms boxwood boxy boy boycott boycotted boycotts boyfriend boyhood boyhoods
 boyish boyishly boys bozo bozos bra brace braced bracelet bracelets bracer bracero braceros bracers
 braces bracing bracken bracket bracketed brackets brackish bract bracts brad bradawl bradawls brads
@@ -509,7 +509,7 @@ budget budgetary budgeted budgeting budgets budgie budgies budging buds buff buf
 buffaloes buffed buffer buffered buffering buffers buffet buffeted buffeting buffets buffing buffoon
 buffoons buffs bug bugaboo bugaboos bugbear bugbears bugged bugger buggered buggering buggers
 buggery buggier buggies buggiest bugging buggy bugle bugled bugler buglers bugles bugling bugs build
-builder builders building buildings builds buildup buildups built builtin bulb bulbous bulbs bulge
+builder builders building buildings builds buildup buildups built bulb bulbous bulbs bulge
 bulged bulges bulgier bulgiest bulging bulgy bulimia bulimic bulimics bulk bulked bulkhead bulkheads
 bulkier bulkiest bulkiness bulking bulks bulky bull bulldog bulldogs bulldoze bulldozed bulldozer
 bulldozes bulled bullet bulletin bulletins bullets bullfight bullfinch bullfrog bullfrogs bullhead
@@ -552,7 +552,7 @@ cadres cads caducei caduceus caesarean caesium caesura
 caesuras cafe cafes cafeteria cafetiere caff caffeine caffs
 caftan caftans cage caged cages cagey cagier cagiest cagily caginess caging cagoule cagoules cahoot
 cahoots caiman caimans cairn cairns caisson caissons caitiff caitiffs cajole cajoled cajoler
-cajolers cajolery cajoles cajoling cake caked cakes cakewalk cakewalks caking cal calabash calaboose
+cajolers cajolery cajoles cajoling cake caked cakes cakewalk cakewalks caking calabash calaboose
 calamari calamaris calamine calamity calcified calcifies calcify calcimine calcine calcined calcines
 calcining calcite calcium calculate calculation calculator calculi calculus caldera calderas
 calendar calendars calf calfskin caliber calibers calibrate calibre calibres calico calicoes caliper
@@ -587,7 +587,7 @@ captious captivate captive captives captivity captor captors capture captured ca
 carafe carafes caramel caramels carapace carapaces carat carats caravan caravans caravel caravels
 caraway caraways carbide carbides carbine carbines carbolic carbon carbonate carbonise carbonize
 carbons carboy carboys carbs carbuncle carcass carcasses carcinoma card cardamom cardamoms cardamon
-cardamons cardboard carded carder carders cardiac cardiae cardie cardies cardigan cardigans cardinal
+cardamons cardboard carded carder carders cardiac cardie cardies cardigan cardigans cardinal
 cardinals carding cardio cards cardsharp care cared careen careened careening careens career
 careered careering careerism careerist careers carefree careful carefully caregiver careless carer
 carers cares caress caressed caresses caressing caret caretaker carets careworn carfare cargo
@@ -774,14 +774,14 @@ coliseum coliseums colitis collaborate collage collagen collages collapse collap
 collarbone collard collards collared collaring collars collate collated collates collating collation
 collator collators colleague collect collected collection collector collects colleen colleens
 college colleges collegian collide collided collides colliding collie collier colliers colliery
-collies collision collocate colloid colloidal colloids colloq colloquy collude colluded colludes
+collies collision collocate colloid colloidal colloids colloquy collude colluded colludes
 colluding collusion collusive cologne colognes colon colonel colonelcy colonels colones colonial
 colonials colonies colonise colonised coloniser colonises colonist colonists colonize colonized
 colonizer colonizes colonnade colons colony colophon colophons color colorant colorants colored
 coloreds colorfast colorful coloring colorist colorists colorize colorized colorizes colorless
 colors colorway colorways colossal colossi colossus colostomy colostrum colour colourant coloured
 coloureds colourful colouring colourise colourist colourize colours colourway cols colt coltish
-colts columbine column columnar columned columnist columns com coma comaker comakers comas comatose
+colts columbine column columnar columned columnist columns coma comaker comakers comas comatose
 comb combat combatant combated combating combative combats combed comber combers combination combine
 combined combiner combiners combines combing combings combining combo combos combs combustion come
 comeback comebacks comedian comedians comedic comedies comedown comedowns comedy comelier comeliest
@@ -833,7 +833,7 @@ consorted consortia consorts conspiracy conspire conspired conspires constable c
 constants constellation consternation constrain constraint constrict construct construction construe
 construed construes consul consular consulate consuls consult consultant consulted consults consume
 consumed consumer consumers consumes consuming contact contacted contacts contagion contain
-contained container contains contd contemn contemned contemns contemplate contemporary contempt
+contained container contains contemn contemned contemns contemplate contemporary contempt
 contend contended contender contends content contented contently contents contest contestant
 contested contests context contexts continent continental continua continual continue continued
 continues continuum contort contorted contorts contour contoured contours contract contracts
@@ -852,7 +852,7 @@ coopers cooping coops coordinate coordinates coos coot cootie cooties coots cop 
 coped copes copied copier copiers copies copilot copilots coping copings copious copiously copped
 copper copperhead coppers coppery copping copra cops copse copses copter copters copula copulas
 copulate copulated copulates copy copybook copybooks copycat copycats copying copyist copyists
-copyleft copyright coquetry coquette coquetted coquettes coracle coracles coral corals corbel
+copyright coquetry coquette coquetted coquettes coracle coracles coral corals corbel
 corbels cord cordage corded cordial cordially cordials cording cordite cordless cordon cordoned
 cordoning cordons cordovan cords corduroy corduroys core cored corer corers cores corgi corgis
 coriander coring cork corkage corked corker corkers corking corks corkscrew corm cormorant corms
@@ -902,7 +902,7 @@ crapped crapper crappers crappie crappier crappies crappiest crapping crappy cra
 crashes crashing crass crasser crassest crassly crassness crate crated crater cratered cratering
 craters crates crating cravat cravats crave craved craven cravenly cravens craves craving cravings
 craw crawdad crawdads crawl crawled crawler crawlers crawlier crawlies crawliest crawling crawls
-crawly craws cray crayfish crayola crayolas crayon crayoned crayoning crayons crays craze crazed
+crawly craws cray crayfish crayon crayoned crayoning crayons crays craze crazed
 crazes crazier crazies craziest crazily craziness crazing crazy creak creaked creakier creakiest
 creakily creaking creaks creaky cream creamed creamer creamers creamery creamier creamiest creamily
 creaming creams creamy crease creased creases creasing create created creates creating creation
@@ -932,7 +932,7 @@ crouton croutons crow crowbar crowbars crowd crowded crowdfund crowding crowds c
 crowfoot crowfoots crowing crown crowned crowning crowns crows crozier croziers crucial crucially
 crucible crucibles crucified crucifies crucifix cruciform crucify crud cruddier cruddiest cruddy
 crude crudely crudeness cruder crudest crudites crudities crudity cruel crueler cruelest crueller
-cruellest cruelly cruelness cruelties cruelty cruet cruets cruft crufted crufts crufty cruise
+cruellest cruelly cruelness cruelties cruelty cruet cruets cruise
 cruised cruiser cruisers cruises cruising cruller crullers crumb crumbed crumbier crumbiest crumbing
 crumble crumbled crumbles crumblier crumbling crumbly crumbs crumby crummier crummiest crummy
 crumpet crumpets crumple crumpled crumples crumpling crunch crunched cruncher crunches crunchier
@@ -988,18 +988,18 @@ dapples dappling dare dared daredevil darer darers dares daresay daring daringly
 darkened darkener darkeners darkening darkens darker darkest darkly darkness darkroom darkrooms
 darling darlings darn darned darneder darnedest darner darners darning darns dart dartboard darted
 darter darters darting darts dash dashboard dashed dasher dashers dashes dashiki dashikis dashing
-dashingly dastard dastardly dastards data database databases datatype date datebook datebooks dated
+dashingly dastard dastardly dastards data database databases date datebook datebooks dated
 dateless dateline datelined datelines dater daters dates dating dative datives datum daub daubed
 dauber daubers daubing daubs daughter daughters daunt daunted daunting dauntless daunts dauphin
 dauphins davenport davit davits dawdle dawdled dawdler dawdlers dawdles dawdling dawn dawned dawning
 dawns day daybed daybeds daybreak daycare daydream daydreamer daydreams daylight daylights daylong
-days daytime daze dazed dazedly dazes dazing dazzle dazzled dazzler dazzlers dazzles dazzling dding
+days daytime daze dazed dazedly dazes dazing dazzle dazzled dazzler dazzlers dazzles dazzling
 deacon deaconess deacons dead deadbeat deadbeats deadbolt deadbolts deaden deadened deadening
 deadens deader deadest deadhead deadheads deadlier deadliest deadline deadlines deadlock deadlocks
 deadly deadpan deadpans deadwood deaf deafen deafened deafening deafens deafer deafest deafness deal
 dealer dealers dealing dealings deals dealt dean deaneries deanery deans deanship dear dearer
 dearest dearests dearies dearly dearness dears dearth dearths deary death deathbed deathbeds
-deathblow deathless deathlike deathly deaths deathtrap deaves deb debacle debacles debar debark
+deathblow deathless deathlike deathly deaths deathtrap deb debacle debacles debar debark
 debarked debarking debarks debarment debarred debarring debars debase debased debases debasing
 debatable debate debated debater debaters debates debating debauch debauched debauchee debauches
 debenture debility debit debited debiting debits debonair debouch debouched debouches debrief
@@ -1039,7 +1039,7 @@ deices deicing deified deifies deify deifying deign deigned deigning deigns deis
 deists deities deity deject dejected dejecting dejection dejects delay delayed delayer delayers
 delaying delays delegate delegated delegates delete deleted deletes deleting deletion deletions
 delft delftware deli deliberate delicacy delicate delicious delight delighted delightful delights
-delimit delimited delimiter delimits delineate delint delinted delinting delirious delirium
+delimit delimited delimiter delimits delineate delirious delirium
 deliriums delis deliver delivered deliverer delivers delivery dell dells delouse deloused delouses
 delousing delta deltas delude deluded deludes deluding deluge deluged deluges deluging delusion
 delusions delusive deluxe delve delved delver delvers delves delving demagogic demagogue demagogy
@@ -1102,9 +1102,9 @@ dicey dichotomy dicier diciest dicing dick dickens dicker dickered dickering dic
 dickhead dickheads dicks dickybird dicta dictate dictated dictates dictating dictation dictator
 dictators diction dictionary dictum did didactic diddle diddled diddler diddlers diddles diddling
 diddly diddums dido didoes didst die died diereses dieresis dies diesel dieseled dieseling diesels
-diet dietaries dietary dieted dieter dieters dietetic dietetics dieting dietitian diets diff diffed
-differ differed difference different differing differs difficult diffident diffing diffract
-diffracts diffs diffuse diffused diffusely diffuses diffusing diffusion diffusive dig digerati
+diet dietaries dietary dieted dieter dieters dietetic dietetics dieting dietitian diets
+differ differed difference different differing differs difficult diffident diffract
+diffracts diffuse diffused diffusely diffuses diffusing diffusion diffusive dig digerati
 digest digested digesting digestion digestive digests digger diggers digging diggings digicam
 digicams digit digital digitalis digitally digitise digitised digitises digitize digitized digitizes
 digits dignified dignifies dignify dignitary dignities dignity digraph digraphs digress digressed
@@ -1154,7 +1154,7 @@ distorted distorter distorts distract distraction distracts distrait distress di
 districts distrust distrusts disturb disturbance disturbed disturber disturbs disunion disunite
 disunited disunites disunity disuse disused disuses disusing ditch ditched ditches ditching dither
 dithered ditherer ditherers dithering dithers ditsy ditties ditto dittoed dittoing dittos ditty ditz
-ditzes diuretic diuretics diurnal diurnally div diva divalent divan divans divas dive dived diver
+ditzes diuretic diuretics diurnal diurnally diva divalent divan divans divas dive dived diver
 diverge diverged divergent diverges diverging divers diverse diversely diversify diversion diversity
 divert diverted diverting diverts dives divest divested divesting divests dividable divide divided
 dividend dividends divider dividers divides dividing divine divined divinely diviner diviners
@@ -1349,7 +1349,7 @@ eponymous epoxied epoxies epoxy epoxying epsilon epsilons equable equably equal 
 equalise equalised equaliser equalises equality equalize equalized equalizer equalizes equalled
 equalling equally equals equatable equate equated equates equating equation equations equator
 equatorial equators equerries equerry equestrian equine equines equinox equinoxes equip equipage
-equipages equipment equipoise equipped equipping equips equitable equitably equities equity equiv
+equipages equipment equipoise equipped equipping equips equitable equitably equities equity
 equivalent equivocal er era eradicate eras erasable erase erased eraser erasers erases erasing
 erasure erasures erbium ere erect erected erectile erecting erection erections erectly erectness
 erector erectors erects erelong eremite eremites erg ergo ergonomic ergot ergs ermine ermines erode
@@ -1463,7 +1463,7 @@ fella fellas fellatio felled feller fellers fellest felling fellow fellowman fel
 fellowship fells felon felonies felonious felons felony felt felted felting felts fem female females
 feminine feminines feminise feminised feminises feminism feminist feminists feminize feminized
 feminizes femoral femur femurs fen fence fenced fencer fencers fences fencing fend fended fender
-fenders fending fends fennel fens fer feral ferment fermented ferments fermium fern fernier ferniest
+fenders fending fends fennel fens feral ferment fermented ferments fermium fern fernier ferniest
 ferns ferny ferocious ferocity ferret ferreted ferreting ferrets ferric ferried ferries ferrous
 ferrule ferrules ferry ferryboat ferrying ferryman ferrymen fertile fertilise fertility fertilize
 ferule ferules fervency fervent fervently fervid fervidly fervor fervour fess fessed fesses fessing
@@ -1509,7 +1509,7 @@ fixings fixity fixture fixtures fizz fizzed fizzes fizzier fizziest fizzing fizz
 fizzling fizzy fjord fjords flab flabbier flabbiest flabbily flabby flaccid flaccidly flack flacks
 flag flagella flagellum flagged flagging flagman flagmen flagon flagons flagpole flagpoles flagrance
 flagrancy flagrant flags flagship flagships flagstaff flagstone flail flailed flailing flails flair
-flairs flak flake flaked flakes flakier flakiest flakiness flaking flaky flamage flambe flambeed
+flairs flak flake flaked flakes flakier flakiest flakiness flaking flaky flambe flambeed
 flambeing flambes flame flamed flamenco flamencos flamer flamers flames flaming flamingo flamingos
 flamings flammable flan flange flanges flank flanked flanker flankers flanking flanks flannel
 flanneled flannels flans flap flapjack flapjacks flapped flapper flappers flapping flaps flare
@@ -1556,7 +1556,7 @@ foldouts folds foliage folic folio folios folk folklore folkloric folks folksier
 folktale folktales folkway folkways follicle follicles follies follow followed follower followers
 following follows followup followups folly foment fomented fomenting foments fond fondant fondants
 fonder fondest fondle fondled fondles fondling fondly fondness fondue fondues font fontanel
-fontanels fonts foo foobar food foodie foodies foods foodstuff fool fooled fooleries foolery
+fontanels fonts food foodie foodies foods foodstuff fool fooled fooleries foolery
 foolhardy fooling foolish foolishly foolproof fools foolscap foot footage football footballs
 footbridge footed footer footers footfall footfalls foothill foothills foothold footholds footie
 footing footings footless footling footlings footloose footman footmen footnote footnoted footnotes
@@ -1616,7 +1616,7 @@ froth frothed frothier frothiest frothing froths frothy froufrou froward frown f
 frowns frowzier frowziest frowzily frowzy froze frozen fructify fructose frugal frugality frugally
 fruit fruitcake fruited fruiterer fruitful fruitfully fruitier fruitiest fruiting fruition fruitless
 fruits fruity frump frumpier frumpiest frumpish frumps frumpy frustrate frustration frustum frustums
-fry fryer fryers frying ftpers ftping fuchsia fuchsias fuddle fuddled fuddles fuddling fudge fudged
+fry fryer fryers frying fuchsia fuchsias fuddle fuddled fuddles fuddling fudge fudged
 fudges fudging fuehrer fuehrers fuel fueled fueling fuelled fuelling fuels fug fugal fuggy fugitive
 fugitives fugue fugues fuhrer fuhrers fulcrum fulcrums
 fulfil fulfill fulfilled fulfills fulfils full fullback
@@ -1724,7 +1724,7 @@ godlike godliness godly godmother godparent gods godsend godsends godson godsons
 goes gofer gofers goggle goggled goggles goggling going goings goiter goiters goitre goitres gold
 goldbrick golden goldener goldenest goldenrod goldfield goldfinch goldfish goldmine goldmines golds
 goldsmith golf golfed golfer golfers golfing golfs gollies golliwog golliwogs golly gonad gonadal
-gonads gondola gondolas gondolier gone goner goners gong gonged gonging gongs gonk gonks gonna
+gonads gondola gondolas gondolier gone goner goners gong gonged gonging gongs gonna
 gonorrhea gonzo goo goober goobers good goodbye goodbyes goodies goodish goodlier goodliest goodly
 goodness goodnight goods goodwill goody gooey goof goofball goofballs goofed goofier goofiest
 goofiness goofing goofs goofy google googled googles googlies googling googly gooier gooiest goon
@@ -1759,8 +1759,8 @@ greasiest greasily greasing greasy great greatcoat greater greatest greatly grea
 grebes greed greedier greediest greedily greedy green greenback greenbelt greened greener greenery
 greenest greenfly greengage greengrocer greenhorn greenhouse greening greenish greenly greenmail
 greenness greenroom greens greenwood greet greeted greeter greeters greeting greetings greets
-gremlin gremlins grenade grenades grenadier grenadine grep
-grepped grepping greps grew grey greybeard greyed
+gremlin gremlins grenade grenades grenadier grenadine
+grew grey greybeard greyed
 greyer greyest greyhound greying greyish greyness greys gribble gribbles grid griddle griddles
 gridiron gridirons gridlock gridlocks grids grief griefs grievance grieve grieved griever grievers
 grieves grieving grievous griffin griffins griffon griffons grill grille grilled grilles grilling
@@ -1770,18 +1770,18 @@ grindings grinds grindstone gringo gringos grinned grinning grins grip gripe gri
 gripes griping grippe gripped gripper grippers gripping grips grislier grisliest grisly grist
 gristle gristly gristmill grit grits gritted gritter gritters grittier grittiest gritting gritty
 grizzle grizzled grizzles grizzlier grizzlies grizzling grizzly groan groaned groaning groans groat
-groats grocer groceries grocers grocery grog groggier groggiest groggily groggy groin groins grok
-grokked grokking groks grommet grommets groom groomed groomer groomers grooming grooms groomsman
+groats grocer groceries grocers grocery grog groggier groggiest groggily groggy groin groins
+grommet grommets groom groomed groomer groomers grooming grooms groomsman
 groomsmen groove grooved grooves groovier grooviest grooving groovy grope groped groper gropers
 gropes groping grosbeak grosbeaks grosgrain gross grossed grosser grosses grossest grossing grossly
 grossness grotesque grottier grottiest grotto grottoes grotty grouch grouched grouches grouchier
 grouchily grouching grouchy ground grounded grounder grounders groundhog grounding groundnut grounds
-group grouped grouper groupers groupie groupies grouping groupings groups groupware grouse groused
+group grouped grouper groupers groupie groupies grouping groupings groups grouse groused
 grouser grousers grouses grousing grout grouted grouting grouts grove grovel groveled groveler
 grovelers groveling grovelled groveller grovels groves grow grower growers growing growl growled
 growler growlers growling growls grown grownup grownups grows growth growths groyne groynes grub
 grubbed grubber grubbers grubbier grubbiest grubbily grubbing grubby grubs grubstake grudge grudged
-grudges grudging grue gruel grueling gruelings gruelling grues gruesome gruesomer gruff gruffer
+grudges grudging gruel grueling gruelings gruelling gruesome gruesomer gruff gruffer
 gruffest gruffly gruffness grumble grumbled grumbler grumblers grumbles grumbling grump grumpier
 grumpiest grumpily grumps grumpy grunge grunges grungier grungiest grungy grunion grunions grunt
 grunted grunting grunts guacamole guanine guano guarani guaranis guarantee guarantor guaranty guard
@@ -1805,7 +1805,7 @@ guyed guying guys guzzle guzzled guzzler guzzlers guzzles guzzling gybe gybed gy
 gymkhana gymkhanas gymnasium gymnast gymnastic gymnasts gyms gymslip gymslips gypsies gypsum gypsy
 gyrate gyrated gyrates gyrating gyration gyrations gyrator gyrators gyrfalcon gyro gyros gyroscope
 gyve gyved gyves gyving ha habit habitable habitat habitats habits habitual habituate habitue
-habitues hacienda haciendas hack hacked hacker hackers hacking hackish hackle hackles hackney
+habitues hacienda haciendas hack hacked hacker hackers hacking hackle hackles hackney
 hackneyed hackneys hacks hacksaw hacksaws hackwork had
 haddock haddocks hadst haematite hafnium haft hafts hag
 haggard haggardly haggis haggises haggish haggle haggled haggler hagglers haggles haggling hags
@@ -1942,7 +1942,7 @@ hospices hospitable hospital hospitality hospitals host hostage hostages hosted 
 hosteler hostelers hosteling hostelry hostels hostess hostessed hostesses hostile hostilely hostiles
 hostility hosting hostler hostlers hosts hot hotbed hotbeds hotbox hotboxes hotcake hotcakes hotel
 hotelier hoteliers hotels hotfoot hotfooted hotfoots hothead hotheaded hotheads hothouse hothouses
-hotkey hotkeys hotlink hotlinks hotly hotness hotplate hotplates hotpot hotpots hots hotshot
+hotkey hotkeys hotly hotness hotplate hotplates hotpot hotpots hots hotshot
 hotshots hotted hotter hottest hotting hound hounded hounding hounds hour hourglass houri houris
 hourly hours house houseboat houseboy houseboys housecoat housed housefly houseful housefuls
 household housekeeper housemaid houseman housemate housemen houseplant houseroom houses housetop
@@ -1976,7 +1976,7 @@ hydrous hydroxide hyena hyenas hygiene hygienic hygienist hying hymen hymeneal h
 hymnals hymnbook hymnbooks hymned hymning hymns hype hyped hyper hyperbola hyperbole hyperlink
 hypertext hypes hyphen hyphenate hyphened hyphening hyphens hyping hypnoses hypnosis hypnotic
 hypnotics hypnotise hypnotism hypnotist hypnotize hypo hypocrisy hypocrite hypos hyssop hysteria
-hysteric hysterical hysterics iamb iambi iambic iambics iambs iambus iambuses ibex ibexes ibid
+hysteric hysterical hysterics iamb iambi iambic iambics iambs iambus iambuses ibex ibexes
 ibidem ibis ibises ibuprofen ice iceberg icebergs iceboat iceboats icebound icebox iceboxes icecap
 icecaps iced iceman icemen ices icicle icicles icier iciest icily iciness icing icings ickier
 ickiest icky icon iconic icons ictus icy id idea ideal idealise idealised idealises idealism
@@ -1988,7 +1988,7 @@ idols ids idyll idyllic idylls if iffier iffiest iffiness iffy ifs igloo igloos 
 ignite ignited ignites igniting ignition ignitions ignoble ignobly ignominy ignoramus ignorance
 ignorant ignore ignored ignores ignoring iguana iguanas ilea ileitis ileum ilia ilium ilk ilks ill
 illegal illegally illegals illegible illegibly illiberal illicit illicitly illness illnesses
-illogical ills illuminate illumination illumine illumined illumines illus illusion illusions
+illogical ills illuminate illumination illumine illumined illumines illusion illusions
 illusive illusory illustrate illustration illustrator image imaged imagery images imaginal imaginary
 imagination imaginative imagine imagined imagines imaging imagining imago imagoes imam imams
 imbalance imbecile imbeciles imbecilic imbibe imbibed imbiber imbibers imbibes imbibing imbroglio
@@ -2002,7 +2002,7 @@ impacting impacts impair impaired impairing impairs impala impalas impale impale
 impanel impaneled impanels impart imparted impartial imparting imparts impasse impasses impassive
 impasto impatience impatiens impatient impeach impeached impeacher impeaches impedance impede
 impeded impedes impeding impel impelled impeller impellers impelling impels impend impended
-impending impends imper imperf imperfect imperial imperials imperil imperiled imperils imperious
+impending impends imperfect imperial imperials imperil imperiled imperils imperious
 impersonate impetigo impetuous impetus impetuses impieties impiety impinge impinged impinges
 impinging impious impiously impish impishly implant implanted implants implement implicate implicit
 implied implies implode imploded implodes imploding implore implored implores imploring implosion
@@ -2016,9 +2016,9 @@ impugns impulse impulsed impulses impulsing impulsion impulsive impunity impure 
 impurest impurity imputable impute imputed imputes imputing in inability inaction inactive inamorata
 inane inanely inaner inanest inanimate inanities inanity inapt inaptly inaptness inasmuch inaudible
 inaudibly inaugural inboard inboards inborn inbound inbox inboxes inbred inbreed inbreeds inbuilt
-incapable incapably incarnate inced incense incensed incenses incensing incentive inception
+incapable incapably incarnate incense incensed incenses incensing incentive inception
 incessant incest inch inched inches inching inchoate inchworm inchworms incidence incident incidents
-incing incipient incise incised incises incising incision incisions incisive incisor incisors incite
+incipient incise incised incises incising incision incisions incisive incisor incisors incite
 incited inciter inciters incites inciting inclement incline inclined inclines inclining include
 included includes including inclusion inclusive incognito income incomer incomers incomes incoming
 incommode incorrect increase increased increases incredible increment incubate incubated incubates
@@ -2064,21 +2064,21 @@ inspired inspires inspiring inspirit inspirits install installation installed in
 instance instanced instances instant instanter instantly instants instar instate instated instates
 instating instead instep insteps instigate instil
 instill instilled instills instils instinct instincts institute
-instr instruct instruction instructor instructs instrument instrumental insular insulate insulated
+instruct instruction instructor instructs instrument instrumental insular insulate insulated
 insulates insulation insulator insulin insult insulted insulting insults insurable insurance insure
 insured insureds insurer insurers insures insurgent insuring intact intaglio intaglios intake
 intakes integer integers integral integrals integrate integrity intellect intelligent intend
 intended intendeds intending intends intense intensely intenser intensest intensify intensity
 intensive intent intention intently intents inter interact interacts interbred intercede intercept
 intercepted intercity intercom intercoms interdict interest interested interesting interests
-interface interfere interference interfile interim interior interiors interj interject interlace
+interface interfere interference interfile interim interior interiors interject interlace
 interlard interline interlink interlock interlope interlude intermediate interment intermission
 intermix intern internal internals international interned internee internees internet interning
 internist interns interplay interpose interpret interpreter interred interring interrogate interrupt
 interruption inters intersect intersection interstate interstellar interval intervals intervene
 interview interwar interwove intestacy intestate intestine intimacy intimate intimated intimates
 intimidate into intolerant intone intoned intoner intoners intones intoning intranet intranets
-intrans intrepid intricacy intricate intrigue intrigued intriguer intrigues intrinsic intro
+intrepid intricacy intricate intrigue intrigued intriguer intrigues intrinsic intro
 introduce introduction introit introits intros introvert intrude intruded intruder intruders
 intrudes intruding intrusion intrusive intuit intuited intuiting intuition intuitive intuits
 inundate inundated inundates inure inured inures inuring invade invaded invader invaders invades
@@ -2088,7 +2088,7 @@ inventing invention inventive inventor inventors inventory invents inverse inver
 inversion invert inverted inverting inverts invest invested investigate investigator investing
 investment investor investors invests invidious inviolate invisible invisibly invitation invite
 invited invitee invitees invites inviting invoice invoiced invoices invoicing invoke invoked invokes
-invoking involve involved involvement involves involving inward inwardly inwards ioctl iodide
+invoking involve involved involvement involves involving inward inwardly inwards iodide
 iodides iodine iodise iodised iodises iodising iodize iodized iodizes iodizing ion ionic ionise
 ionised ioniser ionisers ionises ionising ionize ionized ionizer ionizers ionizes ionizing ions iota
 iotas ipecac ipecacs irascible irascibly irate irately irateness ire ireful irenic irides iridium
@@ -2145,7 +2145,7 @@ judiciary judicious judo jug jugful jugfuls jugged jugging juggle juggled juggle
 juggles juggling jugs jugular jugulars juice juiced juicer juicers juices juicier juiciest juicily
 juiciness juicing juicy jujitsu jujube jujubes jukebox jukeboxes julep juleps julienne jumble
 jumbled jumbles jumbling jumbo jumbos jump jumped jumper jumpers jumpier jumpiest jumpily jumpiness
-jumping jumps jumpsuit jumpsuits jumpy jun junco juncos junction junctions juncture junctures jungle
+jumping jumps jumpsuit jumpsuits jumpy junco juncos junction junctions juncture junctures jungle
 jungles junior juniors juniper junipers junk junked junker junkers junket junketed junketeer
 junketing junkets junkie junkier junkies junkiest junking junks junkyard junkyards junta juntas
 juridic juridical juries jurist juristic jurists juror jurors jury juryman jurymen jurywoman
@@ -2176,7 +2176,7 @@ kinsmen kinswoman kinswomen kiosk kiosks kip kipped kipper kippered kippering ki
 kirsch kirsches kismet kiss kissable kissed kisser kissers kisses kissing kissoff kissoffs kissogram
 kit kitchen kitchens kitchenware kite kited kites kith kiting kits kitsch kitschy kitted kitten
 kittenish kittens kitties kitting kitty kiwi kiwifruit kiwis klaxon klaxons kludge kludged kludges
-kludging kluge kluged kluges klutz klutzes klutzier klutziest klutzy knack knacker knackered
+kludging klutz klutzes klutzier klutziest klutzy knack knacker knackered
 knackers knacks knapsack knapsacks knave knavery knaves knavish knavishly knead kneaded kneader
 kneaders kneading kneads knee kneecap kneecaps kneed kneeing kneel kneeling kneels knees knell
 knelled knelling knells knelt knew knicker knickers knife knifed knifes knifing knight knighted
@@ -2259,7 +2259,7 @@ leucotomy leukaemia leukemia leukemic leukemics leukocyte
 levee levees level leveled leveler levelers leveling
 levelled leveller levellers levelling levelly levelness levels lever leverage leveraged leverages
 levered levering levers leviathan levied levier leviers levies levitate levitated levitates levity
-levy levying lewd lewder lewdest lewdly lewdness lexer lexers lexical lexicon lexicons lexis
+levy levying lewd lewder lewdest lewdly lewdness lexical lexicon lexicons lexis
 liability liable liaise liaised liaises liaising liaison liaisons liar liars lib libation libations
 libber libbers libel libeled libeler libelers libeling libelled libeller libellers libelling
 libellous libelous libels liberal liberally liberals liberate liberated liberates liberation
@@ -2280,7 +2280,7 @@ limericks limes limescale limestone limey limeys limier limiest liming limit lim
 limiter limiters limiting limitings limitless limits limn limned limning limns limo limos limousine
 limp limped limper limpest limpet limpets limpid limpidity limpidly limping limply limpness limps
 limy linage linchpin linchpins linden lindens line lineage lineages lineal lineally lineament linear
-linearity linearly lined linefeed lineman linemen linen linens liner liners lines linesman linesmen
+linearity linearly lined lineman linemen linen linens liner liners lines linesman linesmen
 lineup lineups ling linger lingered lingerer lingerers lingerie lingering lingers lingo lingoes
 lings lingual linguine linguist linguistic linguistics linguists liniment liniments lining linings
 link linkage linkages linked linker linking linkman linkmen links linkup linkups linnet linnets lino
@@ -2312,7 +2312,7 @@ loftily loftiness lofting lofts lofty log logarithm logbook logbooks loge loges 
 loggers loggia loggias logging logic logical logically logician logicians logier logiest login
 logins logistic logistics logjam logjams logo logoff logoffs logon logons logos logotype logotypes
 logout logouts logs logy loin loincloth loins loiter loitered loiterer loiterers loitering loiters
-lolcat lolcats loll lolled lollies lolling lollipop lollipops lollop lolloped lolloping lollops
+loll lolled lollies lolling lollipop lollipops lollop lolloped lolloping lollops
 lolls lolly lollygag lollygags lone lonelier loneliest loneliness lonely loner loners lonesome long
 longboat longboats longbow longbows longed longer longest longevity longhair longhairs longhand
 longhorn longhorns longhouse longing longingly longings longish longitude longs longtime longueur
@@ -2350,7 +2350,7 @@ lynchings lynx lynxes lyre lyrebird lyrebirds lyres lyric lyrical lyrically lyri
 lyricists lyrics lysosomal lysosomes ma mac macabre macadam macadamia macaque macaques macaroni
 macaronis macaroon macaroons macaw macaws mace maced macerate macerated macerates maces mach machete
 machetes machinate machine machined machinery machines machining machinist machismo macho macing
-mackerel mackerels mackinaw mackinaws macrame macro macrocosm macrology macron macrons macros macs
+mackerel mackerels mackinaw mackinaws macrame macro macrocosm macron macrons macros macs
 mad madam madame madams madcap madcaps madden maddened maddening maddens madder madders maddest
 madding made madhouse madhouses madly madman madmen madness madras madrasa madrasas madrases
 madrassah madrigal madrigals mads madwoman madwomen maelstrom maestro maestros mafia mafias mafiosi
@@ -2359,7 +2359,7 @@ magicians magicked magicking magics magistrate magma magnate magnates magnesia m
 magnetic magnetise magnetism magnetite magnetize magneto magnetos magnets magnificent magnified
 magnifier magnifies magnify magnitude magnolia magnolias magnum magnums magpie magpies mags magus
 maharajah maharani maharanis maharishi mahatma mahatmas mahogany mahout mahouts maid maiden maidenly
-maidens maids mail mailbag mailbags mailbomb mailbombs mailbox mailboxes mailed mailer mailers
+maidens maids mail mailbag mailbags mailbox mailboxes mailed mailer mailers
 mailing mailings maillot maillots mailman mailmen mails mailshot mailshots maim maimed maiming maims
 main mainframe mainland mainlands mainline mainlined mainlines mainly mainmast mainmasts mains
 mainsail mainsails mainstay mainstays mainstream maintain maintains maintenance maintop maintops
@@ -2383,7 +2383,7 @@ manly manna manned mannequin manner mannered mannerism mannerly manners manning 
 manoeuvre manoeuvres manometer manor manorial manors manpower
 manque mans mansard mansards manse manses mansion
 mansions manta mantas mantel mantels mantes mantilla mantillas mantis mantises mantissa mantissas
-mantle mantled mantles mantling mantoes mantra mantras manual manually manuals manufacture manumit
+mantle mantled mantles mantling mantra mantras manual manually manuals manufacture manumit
 manumits manure manured manures manuring manuscript many map maple maples mapmaker mapmakers mapped
 mapper mappers mapping mappings maps mar marabou marabous marabout marabouts maraca maracas marathon
 marathons maraud marauded marauder marauders marauding marauds marble marbled marbleize marbles
@@ -2455,7 +2455,7 @@ meteoroid meteorology meteors meter metered metering meters metes methadone meth
 methinks method methods methought meths methyl metier metiers meting metre metres metric metrical
 metricate metricize metrics metro metronome metropolis metropolitan metros mettle mew mewed mewing
 mewl mewled mewling mewls mews mezzanine mezzo mezzos miasma miasmas mic mica mice mick mickey
-mickeys micks micro microbe microbes microbial microchip microcode microcosm microdot microdots
+mickeys micks micro microbe microbes microbial microchip microcosm microdot microdots
 microfilm microloan micron microns microphone micros microscope microscopic microwave mics mid
 midair midday midden middens middies middle middleman middlemen middles middling middy midfield
 midge midges midget midgets midi midis midland midlands midlife midmost midnight midpoint midpoints
@@ -2472,7 +2472,7 @@ millennium miller millers millet milliard milliards millibar millibars milligram
 millinery milling millings million millionaire millions millionth millipede millpond millponds
 millrace millraces mills millstone millstream milometer mils milt milted milting milts mime mimed
 mimes mimetic mimic mimicked mimicker mimickers mimicking mimicries mimicry mimics miming mimosa
-mimosas min minaret minarets minatory mince minced mincemeat mincer mincers minces mincing mind
+mimosas minaret minarets minatory mince minced mincemeat mincer mincers minces mincing mind
 minded minder minders mindful mindfully minding mindless mindlessly minds mindset mindsets mine
 mined minefield miner mineral minerals miners mines minestrone mingle mingled mingles mingling mingy
 mini miniature minibar minibars minibike minibikes minibus minibuses minicab minicabs minicam
@@ -2566,11 +2566,11 @@ mukluk mukluks mulberry mulch mulched mulches mulching mulct mulcted mulcting mu
 muleteer muleteers mulish mulishly mull mullah mullahs mulled mullein mullet mullets mulligan
 mulligans mulling mullion mullioned mullions mulls multi multiform multiplayer multiple multiples
 multiplex multiply multitask multitude multiyear mum mumble mumbled mumbler mumblers mumbles
-mumbling mummer mummers mummery mummies mummified mummifies mummify mummy mumps mums mun munch
-munched munches munchies munching munchkin munchkins mundane mundanely mundanes mung munged munging
-mungs municipal munition munitions mural muralist muralists murals murder murdered murderer
+mumbling mummer mummers mummery mummies mummified mummifies mummify mummy mumps mums munch
+munched munches munchies munching munchkin munchkins mundane mundanely mundanes mung
+municipal munition munitions mural muralist muralists murals murder murdered murderer
 murderers murderess murdering murderous murders murk murkier murkiest murkily murkiness murks murky
-murmur murmured murmurer murmurers murmuring murmurous murmurs murrain mus muscat muscatel muscatels
+murmur murmured murmurer murmurers murmuring murmurous murmurs murrain muscat muscatel muscatels
 muscats muscle muscled muscleman musclemen muscles muscling muscly muscular muse mused muses musette
 musettes museum museums mush mushed musher mushers mushes mushier mushiest mushiness mushing
 mushroom mushrooms mushy music musical musicale musicales musically musicals musician musicians
@@ -2587,7 +2587,7 @@ myopic myriad myriads myrmidon myrmidons myrrh myrtle myrtles myself mysteries m
 mysteriously mystery mystic mystical mysticism mystics mystified mystifies mystify mystique myth
 mythic mythical mythology myths naan naans nab nabbed nabbing nabob nabobs nabs nacelle nacelles
 nacho nachos nacre nacreous nadir nadirs nae naff naffer naffest nag nagged nagger naggers nagging
-nags nagware nah naiad naiads naif naifs nail nailbrush nailed nailing nails naive naively naiver
+nags nah naiad naiads naif naifs nail nailbrush nailed nailing nails naive naively naiver
 naivest naivete naivety naked nakedly nakedness name nameable named namedrop nameless namely
 nameplate names namesake namesakes naming nannies nanny nanobot nanobots nap napalm napalmed
 napalming napalms nape napes naphtha napkin napkins napless napoleon napoleons napped napper nappers
@@ -2609,7 +2609,7 @@ needier neediest neediness needing needle needled needles needless needling need
 negate negated negates negating negation negations negative negatived negatives neglect neglected
 neglects negligee negligees negligent negligible negotiate negotiation negritude neigh neighbor
 neighbors neighbour neighed neighing neighs neither nelson nelsons nematode nematodes nemeses
-nemesis neocon neocons neodymium neolithic neologism neon neonatal neonate neonates neophilia
+nemesis neocon neocons neodymium neolithic neologism neon neonatal neonate neonates
 neophyte neophytes neoplasm neoplasms neoprene nepenthe nephew nephews nephrite nephritic nephritis
 nepotism nepotist nepotists neptunium nerd nerdier nerdiest nerds nerdy nerve nerved nerveless
 nerves nervier nerviest nerviness nerving nervous nervously nervy nest nested nesting nestle nestled
@@ -2618,7 +2618,7 @@ netting nettle nettled nettles nettling network networked networks neural neural
 neurally neuritic neuritics neuritis neurology neuron neuronal neurons neuroses neurosis neurotic
 neurotics neuter neutered neutering neuters neutral neutrality neutrally neutrals neutrino neutrinos
 neutron neutrons never nevermore nevertheless nevi nevus new newbie newbies newborn newborns
-newcomer newcomers newel newels newer newest newfound newline newlines newly newlywed newlyweds
+newcomer newcomers newel newels newer newest newfound newly newlywed newlyweds
 newness news newsagent newsboy newsboys newscast newscasts newsflash newsgirl newsgirls newsgroup
 newshound newsier newsiest newsletter newsman newsmen newspaper newsprint newsreel newsreels
 newsroom newsrooms newsstand newswoman newswomen newsy newt newton newtons newts next nexus nexuses
@@ -2639,7 +2639,7 @@ noddle noddles noddy node nodes nods nodular nodule nodules noel noels noes nogg
 noise noised noiseless noises noisier noisiest noisily noisiness noising noisome noisy nomad nomadic
 nomads nominal nominally nominate nominated nominates nomination nominator nominee nominees nonacid
 nonactive nonage nonages nonbasic nonce nonchalant noncom noncombat noncoms noncredit nondairy
-nondrying none nonempty nonentity nonesuch nonetheless nonevent nonevents nonexempt nonfading nonfat
+nondrying none nonentity nonesuch nonetheless nonevent nonevents nonexempt nonfading nonfat
 nonfatal nonflying nonfood nonhuman nonissue nonlegal nonlethal nonlinear nonliving nonmember
 nonmetal nonmetals nonnative nonpareil nonpaying nonperson nonplus nonpluses nonporous nonprofit
 nonpublic nonracial nonrandom nonrigid nonsense nonsexist nonsexual nonskid nonslip nonsmoker
@@ -2656,9 +2656,9 @@ notarized notarizes notary notate notated notates notating
 notation notations notch notched notches notching note notebook notebooks noted notelet notelets
 notepad notepads notepaper notes nothing nothings notice noticeable noticed notices noticing
 notified notifier notifiers notifies notify notifying noting notion notional notions notoriety
-notorious notwork notworks nougat nougats nought noughts noun nouns nourish nourished nourishes
+notorious nougat nougats nought noughts noun nouns nourish nourished nourishes
 nourishment nous nova novae novas novel novelette novelise novelised novelises novelist novelists
-novelize novelized novelizes novella novellas novels novelties novelty novena novenae novenas novene
+novelize novelized novelizes novella novellas novels novelties novelty novena novenae novenas
 novice novices novitiate now nowadays noway noways nowhere nowise nowt noxious nozzle nozzles nth
 nuance nuanced nuances nub nubbier nubbiest nubbin nubbins nubby nubile nubs nuclear nucleate
 nucleated nucleates nuclei nucleic nucleoli nucleolus nucleon nucleons nucleus nude nuder nudes
@@ -2671,7 +2671,7 @@ nursemaid nurser nurseries nursers nursery nurses nursing nursling nurslings nur
 nurturer nurturers nurtures nurturing nut nutcase nutcases nutcracker nuthatch nuthouse nuthouses
 nutmeat nutmeats nutmeg nutmegs nutpick nutpicks nutria nutrias nutrient nutrients nutriment
 nutrition nutritious nutritive nuts nutshell nutshells nutted nutter nutters nuttier nuttiest
-nuttiness nutting nutty nuzzle nuzzled nuzzler nuzzlers nuzzles nuzzling nybble nybbles nylon nylons
+nuttiness nutting nutty nuzzle nuzzled nuzzler nuzzlers nuzzles nuzzling nylon nylons
 nymph nymphet nymphets nympho nymphos nymphs oaf oafish oafishly oafs oak oaken oaks oakum oar oared
 oaring oarlock oarlocks oars oarsman oarsmen oarswoman oarswomen oases oasis oat oatcake oatcakes
 oaten oath oaths oatmeal oats obbligato obduracy obdurate obedience obedient obeisance obeisant
@@ -2692,7 +2692,7 @@ oceans ocelot ocelots och ocher ochre ocker ockers octagon octagonal octagons oc
 octave octaves octavo octavos octet octets octopus octopuses ocular oculars oculist oculists
 odalisque odd oddball oddballs odder oddest oddities oddity oddly oddment oddments oddness odds ode
 odes odious odiously odium odometer odometers odor odored odorless odorous odors odour odoured
-odourless odours odyssey odysseys oecus oedema oedemas oedipal
+odourless odours odyssey odysseys oedema oedemas oedipal
 oenology oenophile oestrogen oestrus oeuvre oeuvres of off offal
 offbeat offbeats offed offence offences offend offended offender offenders offending offends offense
 offenses offensive offer offered offering offerings offers offertory offhand offhanded office
@@ -2706,7 +2706,7 @@ ointments okapi okapis okay okayed okaying okays okra okras old olden older olde
 oldish oldness oldster oldsters ole oleander oleanders oleo oles olfactory oligarch oligarchs
 oligarchy oligopoly olive olives ombudsman ombudsmen omega omegas omelet omelets omelette omelettes
 omen omens omicron omicrons ominous ominously omission omissions omit omits omitted omitting omnibus
-omnibuses omnivore omnivores oms on once oncogene oncogenes oncology oncoming one oneness onerous
+omnibuses omnivore omnivores on once oncogene oncogenes oncology oncoming one oneness onerous
 onerously ones oneself onetime ongoing onion onions onionskin online onlooker onlookers onlooking
 only onrush onrushes onrushing onscreen onset onsets onshore onside onslaught onstage onto ontogeny
 ontology onus onuses onward onwards onyx onyxes oodles
@@ -2760,7 +2760,7 @@ oval ovals ovarian ovaries ovary ovate ovation ovations oven ovenbird ovenbirds 
 ovenware over overact overacted overacts overage overages overall overalls overarm overarmed
 overarms overate overawe overawed overawes overawing overbear overbears overbid overbids overbite
 overbites overblown overboard overbold overbook overbooks overbore overborne overbuild overbuilt
-overbuy overbuys overcame overcast overcasts overclock overcloud overcoat overcoats overcome
+overbuy overbuys overcame overcast overcasts overcloud overcoat overcoats overcome
 overcomes overcook overcooks overcrowd overcrowded overdid overdo overdoes overdoing overdone
 overdose overdosed overdoses overdraft overdraw overdrawn overdraws overdress overdrew overdrive
 overdub overdubs overdue overeager overeat overeaten overeats overestimate overexert overfed
@@ -2848,7 +2848,7 @@ pause paused pauses pausing pave paved pavement pavements paves pavilion pavilio
 pavlova pavlovas paw pawed pawing pawl pawls pawn pawned pawning pawns pawnshop pawnshops pawpaw
 pawpaws paws pay payable payback paybacks paycheck paychecks payday paydays payed payee payees payer
 payers paying payload payloads paymaster payment payments payoff payoffs payola payout payouts
-payphone payphones payroll payrolls pays payslip payslips paywall paywalls payware pea peace
+payphone payphones payroll payrolls pays payslip payslips paywall paywalls pea peace
 peaceable peaceably peaceful peacefully peaces peacetime peach peaches peachier peachiest peachy
 peacock peacocks peafowl peafowls peahen peahens peak peaked peaking peaks peaky peal pealed pealing
 peals peanut peanuts pear pearl pearled pearlier pearliest pearling pearls pearly pears peas peasant
@@ -2894,7 +2894,7 @@ perspired perspires persuade persuaded persuader persuades persuasion pert perta
 pertains perter pertest pertinent pertly pertness perturb perturbed perturbs pertussis peruke
 perukes perusal perusals peruse perused peruses perusing perv pervade pervaded pervades pervading
 pervasive perverse pervert perverted perverts pervs peseta pesetas peskier peskiest peskily
-peskiness pesky peso pesos pessaries pessary pessimal pessimism pessimist pest pester pestered
+peskiness pesky peso pesos pessaries pessary pessimism pessimist pest pester pestered
 pestering pesters pesticide pestilent pestle pestled pestles pestling pesto pests pet petabyte
 petabytes petal petaled petalled petals petard petards petcock petcocks peter petered petering
 peters petiole petioles petite petites petition petitions petrel petrels petrified petrifies petrify
@@ -2910,8 +2910,8 @@ phobia phobias phobic phobics phoebe phoebes phoenix phoenixes phone phonecard p
 phonemes phonemic phones phonetic phonetics phoney phoneyed phoneying phonic phonics phonied phonier
 phonies phoniest phoniness phoning phonology phony phonying phooey phosphate phosphor phosphors
 photo photobomb photocell photocopy photoed photograph photographer photography photoing photon
-photons photos photostat phrasal phrase phrased phrases phrasing phrasings phreaking phyla phylogeny
-phylum phys physic physical physicals physician physicist physicked physics physio physios physique
+photons photos photostat phrasal phrase phrased phrases phrasing phrasings phyla phylogeny
+phylum physic physical physicals physician physicist physicked physics physio physios physique
 physiques pi pianist pianists piano pianola pianolas pianos piaster piasters piastre piastres piazza
 piazzas pibroch pibrochs pic pica picador picadors picante picayune piccolo piccolos pick pickax
 pickaxed pickaxes pickaxing picked picker pickerel pickerels pickers picket picketed picketer
@@ -2922,7 +2922,7 @@ piebalds piece pieced piecemeal pieces piecework piecing piecrust piecrusts pied
 pierced pierces piercing piercings piers pies piety piffle piffling pig pigeon pigeons pigged
 piggeries piggery piggier piggies piggiest pigging piggish piggishly piggy piggyback pigheaded
 piglet piglets pigment pigmented pigments pigpen pigpens pigs pigskin pigskins pigsties pigsty
-pigswill pigtail pigtails piing pike piked piker pikers pikes pikestaff piking pilaf pilafs pilaster
+pigswill pigtail pigtails pike piked piker pikers pikes pikestaff piking pilaf pilafs pilaster
 pilasters pilchard pilchards pile piled piles pileup pileups pilfer pilferage pilfered pilferer
 pilferers pilfering pilfers pilgrim pilgrimage pilgrims piling pilings pill pillage pillaged
 pillager pillagers pillages pillaging pillar pillared pillars pillbox pillboxes pilled pilling
@@ -3011,7 +3011,7 @@ portal portals portcullis ported portend portended portends portent portents por
 porters portfolio porthole portholes portico porticoes portiere portieres porting portion portioned
 portions portlier portliest portly portrait portraits portray portrayal portrayed portrays ports
 portulaca pose posed poser posers poses poseur poseurs posh posher poshest posies posing posit
-posited positing position positions positive positives positron positrons posits poss posse posses
+posited positing position positions positive positives positron positrons posits posse posses
 possess possessed possesses possession possessor possibility possible possibles possibly possum
 possums post postage postal postbag postbags postbox postboxes postcard postcards postcode postcodes
 postdate postdated postdates postdoc postdocs posted poster posterior posterity posters postgraduate
@@ -3048,7 +3048,7 @@ premier premiere premiered premieres premiers premise premised premises premisin
 premix premixed premixes premixing premolar premolars prenatal prenup prenups preoccupy preordain
 prep prepacked prepaid preparation prepare prepared prepares preparing prepay prepaying prepays
 preposition preposterous prepped preppier preppies preppiest prepping preppy preps prepuce prepuces
-prequel prequels prerecord pres presage presaged presages presaging presbyter preschool prescient
+prequel prequels prerecord presage presaged presages presaging presbyter preschool prescient
 prescribe prescript prescription preseason presence presences present presentable presentation
 presented presenter presently presents preservation preserve preserved preserver preserves preset
 presets preshrank preshrink preshrunk preside presided president presidential presides presiding
@@ -3058,7 +3058,7 @@ prestos presumably presume presumed presumes presuming
 pretax preteen preteens pretence pretences pretend pretended
 pretender pretends pretense pretenses pretentious preterit preterite preterits preterm pretest
 pretested pretests pretext pretexts pretrial pretrials prettied prettier pretties prettiest prettify
-prettily pretty prettying pretzel pretzels prev prevail prevailed prevails prevalent prevent
+prettily pretty prettying pretzel pretzels prevail prevailed prevails prevalent prevent
 prevented prevention prevents preview previewed previewer previews previous prevision prewar prey
 preyed preying preys prezzie prezzies priapic price priced priceless prices pricey pricier priciest
 pricing prick pricked pricker prickers pricking prickle prickled prickles pricklier prickling
@@ -3073,7 +3073,7 @@ priories priority priors priory prise prised prises
 prising prism prismatic prisms prison prisoner prisoners prisons prissier prissiest prissily prissy
 pristine prithee privacy private privateer privately privater privates privatest privation privatise
 privatize privet privets privier privies priviest privilege privily privy prize prized prizes
-prizing pro proactive prob probable probables probably probate probated probates probating probation
+prizing pro proactive probable probables probably probate probated probates probating probation
 probe probed probes probing probings probity problem problems probosces proboscis procaine procedure
 proceed proceeded proceeds process processed processes procession processor proclaim proclaimed
 proclaims proconsul procrastinate procreate proctor proctored proctors procure procured procurer
@@ -3137,7 +3137,7 @@ pushpin pushpins pushy puss pusses pussier pussies pussiest pussy pussycat pussy
 pustular pustule pustules put putative putout putouts putrefied putrefies putrefy putrid puts putsch
 putsches putt putted puttee puttees putter puttered putterer putterers puttering putters puttied
 putties putting putts putty puttying putz putzes puzzle puzzled puzzler puzzlers puzzles puzzling
-pwn pwned pwning pwns pygmies pygmy pyjama pyjamas pylon pylons pylori pyloric pylorus pyorrhea
+pygmies pygmy pyjama pyjamas pylon pylons pylori pyloric pylorus pyorrhea
 pyramid pyramidal pyramided pyramids pyre pyres pyrite pyrites pyromania python pythons pyx pyxes
 pzazz qua quack quacked quackery quacking quacks quad quadrant quadrants quadratic quadrille
 quadruped quadruple quads quaff quaffed quaffing quaffs quagmire quagmires quahog quahogs quail
@@ -3156,7 +3156,7 @@ quibble quibbled quibbler quibblers quibbles quibbling quiche quiches quick quic
 quickens quicker quickest quickfire quickie quickies quicklime quickly quickness quicksand quickstep
 quid quids quiescent quiet quieted quieten quietened quietens quieter quietest quieting quietism
 quietly quietness quiets quietude quietus quietuses quiff quiffs quill quills quilt quilted quilter
-quilters quilting quilts quin quince quinces quine quines quinine quins quinsy quint quintet
+quilters quilting quilts quin quince quinces quinine quins quinsy quint quintet
 quintets quints quintuple quip quipped quipping quips quipster quipsters quire quires quirk quirked
 quirkier quirkiest quirking quirks quirky quirt quirts quisling quislings quit quitclaim quite quits
 quittance quitter quitters quitting quiver quivered quivering quivers quivery quixotic quiz quizzed
@@ -3227,7 +3227,7 @@ rechecks recherche recipe recipes recipient recital recitals recitation recite r
 reciters recites reciting reckless reckon reckoned reckoning reckons reclaim reclaimed reclaims
 recline reclined recliner recliners reclines reclining recluse recluses reclusive recognise
 recognition recognize recoil recoiled recoiling recoils recollect recollection recolor recolored
-recolors recolour recolours recombine recommend recommit recommits recompile recompose recompute
+recolors recolour recolours recombine recommend recommit recommits recompose recompute
 recon reconcile recondite reconfirm reconnect reconquer recons reconsign reconstruct recontact
 reconvene reconvert recook recooked recooking recooks recopied recopies recopy recopying record
 recorded recorder recorders recording records recount recounted recounts recoup recouped recouping
@@ -3251,7 +3251,7 @@ reefer reefers reefing reefs reek reeked reeking reeks reel reelect reelected re
 reeling reels reembark reembarks reembody reemerge reemerged reemerges reemploy reemploys reenact
 reenacted reenacts reengage reengaged reengages reenlist reenlists reenter reentered reenters
 reentries reentry reequip reequips reeve reeves reeving reexamine reexplain reexport reexports ref
-reface refaced refaces refacing refactor refactors refashion refasten refastens refection refectory
+reface refaced refaces refacing refashion refasten refastens refection refectory
 refer referable referee refereed referees reference referent referents referral referrals referred
 referrer referrers referring refers reffed reffing refile refiled refiles refiling refill refilled
 refilling refills refinance refine refined refiner refiners refinery refines refining refinish refit
@@ -3262,10 +3262,10 @@ reformers reforming reformist reforms refortify refract refracted refracts refra
 refrains refreeze refreezes refresh refreshed refresher refreshes refreshment refrigerate
 refrigerator refroze refrozen refs refuel refueled refueling refuelled refuels refuge refugee
 refugees refuges refulgent refund refunded refunding refunds refurbish refurnish refusal refusals
-refuse refused refuses refusing refutable refute refuted refuter refuters refutes refuting reg
+refuse refused refuses refusing refutable refute refuted refuter refuters refutes refuting
 regain regained regaining regains regal regale regaled regales regalia regaling regally regard
 regarded regarding regards regather regathers regatta regattas regencies regency regeneration regent
-regents regex regexp regexps reggae regicide regicides regime regimen regimens regiment regiments
+regents reggae regicide regicides regime regimen regimens regiment regiments
 regimes region regional regions register registers registrar registration registry regnant regrade
 regraded regrades regrading regress regressed regresses regret regretful regrets regretted regrew
 regrind regrinds reground regroup regrouped regroups regrow regrowing regrown regrows regrowth
@@ -3302,7 +3302,7 @@ rending rendition rends renegade renegaded renegades renege reneged reneger rene
 reneging renew renewable renewal renewals renewed renewing renews rennet rennin renounce renounced
 renounces renovate renovated renovates renovator renown renowned rent rental rentals rented renter
 renters renting rents renumber renumbers reoccupy reoccur reoccurs reopen reopened reopening reopens
-reorder reordered reorders reorg reorged reorging reorgs reorient reorients rep repack repackage
+reorder reordered reorders reorient reorients rep repack repackage
 repacked repacking repacks repaid repaint repainted repaints repair repaired repairer repairers
 repairing repairman repairmen repairs reparable repartee repast repasts repave repaved repaves
 repaving repay repayable repaying repayment repays repeal repealed repealing repeals repeat repeated
@@ -3444,7 +3444,7 @@ rutty rye saber sabers sable sables sabot sabotage sabotaged sabotages saboteur 
 sabra sabras sabre sabres sac saccharin sachem sachems sachet sachets sack sackcloth sacked sackful
 sackfuls sacking sackings sacks sacra sacrament sacred sacredly sacrifice sacrilege sacristan
 sacristy sacrum sacs sad sadden saddened saddening saddens sadder saddest saddle saddlebag saddled
-saddler saddlers saddlery saddles saddling sades sadhu sadhus sadism sadist sadistic sadists sadly
+saddler saddlers saddlery saddles saddling sadhu sadhus sadism sadist sadistic sadists sadly
 sadness safari safaried safariing safaris safe safeguard safely safeness safer safes safest safeties
 safety safflower saffron saffrons sag saga sagacious sagacity sagas sage sagebrush sagely sager
 sages sagest sagged saggier saggiest sagging saggy sago sags saguaro saguaros sahib sahibs said sail
@@ -3503,7 +3503,7 @@ schist schizoid schizoids schlemiel schlep schlepped schleps schlock schmaltz
 schmaltzy schmo schmoes schmooze schmoozed schmoozer schmoozes schmuck schmucks schnapps schnauzer
 schnitzel schnook schnooks schnoz schnozes schnozzle scholar scholarly scholars school schoolbag
 schoolboy schooled schoolhouse schooling schoolkid schoolmaster schoolmate schools schooner
-schooners schuss schussed schusses schussing schwa schwas sci sciatic sciatica science sciences
+schooners schuss schussed schusses schussing schwa schwas sciatic sciatica science sciences
 scientific scientist scimitar scimitars scintilla scion scions scissor scissored scissors scleroses
 sclerosis sclerotic scoff scoffed scoffer scoffers scoffing scofflaw scofflaws scoffs scold scolded
 scolding scoldings scolds scoliosis sconce sconces scone scones scoop scooped scoopful scoopfuls
@@ -3521,7 +3521,7 @@ screamers screaming screams scree screech screeched screeches screechy screed sc
 screened screening screenplay screens screes screw screwball screwdriver screwed screwier screwiest
 screwing screws screwworm screwy scribal scribble scribbled scribbler scribbles scribe scribes scrim
 scrimmage scrimp scrimped scrimping scrimps scrims scrimshaw scrip scrips script scripted scripting
-scripts scripture scrivener scrod scrofula scrog scrogs scroll scrolled scrolling scrolls scrooge
+scripts scripture scrivener scrod scrofula scroll scrolled scrolling scrolls scrooge
 scrooges scrota scrotal scrotum scrounge scrounged scrounger scrounges scroungy scrub scrubbed
 scrubber scrubbers scrubbier scrubbing scrubby scrubs scruff scruffier scruffily scruffs scruffy
 scrum scrumhalf scrummage scrummed scrumming scrump scrumped scrumping scrumps scrumpy scrums
@@ -3551,7 +3551,7 @@ seducers seduces seducing seduction seductive sedulous see seed seedbed seedbeds
 seeded seeder seeders seedier seediest seediness seeding seedless seedling seedlings seedpod
 seedpods seeds seedy seeing seeings seek seeker seekers seeking seeks seem seemed seeming seemingly
 seemlier seemliest seemly seems seen seep seepage seeped seeping seeps seer seers sees seesaw
-seesawed seesawing seesaws seethe seethed seethes seething segfault segfaults segment segmented
+seesawed seesawing seesaws seethe seethed seethes seething segment segmented
 segments segregate segue segued segueing segues seguing seigneur seigneurs seignior seigniors seine
 seined seiner seiners seines seining seismic seize seized seizes seizing seizure seizures seldom
 select selected selecting selection selective selectman selectmen selector selectors selects
@@ -3561,7 +3561,7 @@ semantics semaphore semblance semen semester semesters semi semiarid semibreve s
 semifinal semigloss seminal seminar seminars seminary semiotic semiotics semiprecious semipro
 semipros semis semisolid semisweet semitone semitones semivowel semolina senate senates senator
 senators send sender senders sending sendoff sendoffs sends senescent senile senility senior
-seniority seniors senna senor senora senoras senorita senoritas senors sens sensation sensational
+seniority seniors senna senor senora senoras senorita senoritas senors sensation sensational
 sense sensed senseless senses sensible sensibly sensing sensitise sensitive sensitize sensor sensors
 sensory sensual sensually sensuous sent sentence sentenced sentences sentience sentient sentiment
 sentimental sentinel sentinels sentries sentry sepal sepals separable separably separate separated
@@ -3660,7 +3660,7 @@ singes singing single singled singles singlet singleton singlets singling singly
 singsongs singular singulars sinister sink sinkable sinker sinkers sinkhole sinkholes sinking sinks
 sinless sinned sinner sinners sinning sinology sins sinuosity sinuous sinuously sinus sinuses
 sinusitis sip siphon siphoned siphoning siphons sipped sipper sippers sipping sips sir sire sired
-siren sirens sires siring sirloin sirloins sirocco siroccos sirrah sirree sirs sis sisal sises
+siren sirens sires siring sirloin sirloins sirocco siroccos sirrah sirree sirs sis sisal
 sissier sissies sissiest sissified sissy sister sisterly sisters sit sitar sitarist sitarists sitars
 sitcom sitcoms site sited sites siting sits sitter sitters sitting sittings situate situated
 situates situating situation six sixes sixfold sixpence sixpences sixteen sixteens sixteenth sixth
@@ -3724,11 +3724,11 @@ smokiest smokiness smoking smoky smolder smoldered smolders smooch smooched smoo
 smoochy smooth smoothed smoother smoothest smoothie smoothies smoothing smoothly smooths smote
 smother smothered smothers smoulder smoulders smudge smudged smudges smudgier smudgiest smudging
 smudgy smug smugger smuggest smuggle smuggled smuggler smugglers smuggles smuggling smugly smugness
-smurf smurfs smut smuts smuttier smuttiest smutty snack snacked snacking snacks snaffle snaffled
+smut smuts smuttier smuttiest smutty snack snacked snacking snacks snaffle snaffled
 snaffles snaffling snafu snafus snag snagged snagging snags snail snailed snailing snails snake
 snakebite snaked snakelike snakes snakeskin snakier snakiest snaking snaky snap snapdragon snapped
 snapper snappers snappier snappiest snappily snapping snappish snappy snaps snapshot snapshots snare
-snared snares snarf snarfed snarfing snarfs snaring snark snarkier snarkiest snarks snarky snarl
+snared snares snaring snark snarkier snarkiest snarks snarky snarl
 snarled snarlier snarliest snarling snarls snarly snatch snatched snatcher snatchers snatches
 snatching snazzier snazziest snazzily snazzy sneak sneaked sneaker sneakers sneakier sneakiest
 sneakily sneaking sneaks sneaky sneer sneered sneering sneerings sneers sneeze sneezed sneezes
@@ -3749,7 +3749,7 @@ snuffbox snuffed snuffer snuffers snuffing snuffle snuffled snuffles snuffling s
 snugged snugger snuggest snugging snuggle snuggled snuggles snuggling snugly snugness snugs so soak
 soaked soaking soakings soaks soap soapbox soapboxes soaped soapier soapiest soapiness soaping soaps
 soapstone soapsuds soapy soar soared soaring soars sob sobbed sobbing sobbingly sober sobered
-soberer soberest sobering soberly soberness sobers sobriety sobriquet sobs soc soccer sociable
+soberer soberest sobering soberly soberness sobers sobriety sobriquet sobs soccer sociable
 sociables sociably social socialise socialism socialist socialite socialize socially socials
 societal societies society sociology sociopath sock socked socket sockets sockeye sockeyes socking
 socks sod soda sodas sodded sodden soddenly sodding sodium sodomise sodomised sodomises
@@ -3871,7 +3871,7 @@ stateless statelier stately statement stater stateroom states stateside statesma
 statewide static statics stating station stationary stationed stationer stationery stations
 statistic statistics stats statuary statue statues statuette stature statures status statuses
 statute statutes statutory staunch staunched stauncher staunches staunchly stave staved staves
-staving stay stayed stayer stayers staying stays stdio stead steadfast steadied steadier steadies
+staving stay stayed stayer stayers staying stays stead steadfast steadied steadier steadies
 steadiest steadily steads steady steadying steak steaks steal stealing steals stealth stealthy steam
 steamboat steamed steamer steamers steamier steamiest steaming steamroll steamroller steams
 steamship steamy steed steeds steel steeled steelier steeliest steeling steels steely steelyard
@@ -3974,8 +3974,8 @@ sunscreen sunset sunsets sunshade sunshades sunshine sunshiny sunspot sunspots s
 suntanned suntans suntrap suntraps sunup sup super superb superber superbest superbly supercity
 superego superegos superficial superfine superglue superhero superior superiors superlative superman
 supermarket supermen supermom supermoms supernal supernatural supernova superpose supers supersede
-supersize superstar superstition superuser supervene supervise supervisor supine supinely supped
-supper suppers supping suppl supplant supplants supple supplement suppler supplest suppliant
+supersize superstar superstition supervene supervise supervisor supine supinely supped
+supper suppers supping supplant supplants supple supplement suppler supplest suppliant
 supplied supplier suppliers supplies supply supplying support supported supporter supports suppose
 supposed supposes supposing suppress suppurate supra supremacy supreme supremely supremo supremos
 sups surcease surceased surceases surcharge surcingle sure surefire surely sureness surer surest
@@ -4017,7 +4017,7 @@ sync synced syncing syncopate syncope syncs syndicate syndrome syndromes synergi
 synfuel synfuels synod synods synonym synonyms synonymy synopses synopsis synoptic synovial
 syntactic syntax synth syntheses synthesis synthetic synths
 syphilis syphon syphoned syphoning syphons syringe syringed syringes
-syringing syrup syrups syrupy sysadmin sysadmins sysop sysops system systematic systemic systemics
+syringing syrup syrups syrupy system systematic systemic systemics
 systems systole systoles systolic tab tabbed tabbies tabbing tabbouleh tabby tabla tablas table
 tableau tableaux tablecloth tabled tableland tablemate tables tablespoon tablespoons tablet tabletop
 tabletops tablets tableware tabling tabloid tabloids taboo tabooed tabooing taboos tabor tabors tabs
@@ -4041,8 +4041,8 @@ tangling tango tangoed tangoing tangos tangs tangy tank tankard tankards tanked 
 tankful tankfuls tanking tanks tanned tanner tanneries tanners tannery tannest tannin tanning tans
 tansy tantalise tantalize tantalum tantra tantrum tantrums tap tapas tape taped tapeline tapelines
 taper tapered tapering tapers tapes tapestry tapeworm tapeworms taping tapioca tapir tapirs tapped
-tapper tappers tappet tappets tapping taproom taprooms taproot taproots taps tar tarantula tarball
-tarballs tardier tardiest tardily tardiness tardy tare tared tares target targeted targeting targets
+tapper tappers tappet tappets tapping taproom taprooms taproot taproots taps tar tarantula
+tardier tardiest tardily tardiness tardy tare tared tares target targeted targeting targets
 tariff tariffs taring tarmac tarmacked tarmacs tarn tarnish tarnished tarnishes tarns taro taros
 tarot tarots tarp tarpaulin tarpon tarpons tarps tarragon tarragons tarred tarried tarrier tarries
 tarriest tarring tarry tarrying tars tarsal tarsals tarsi tarsus tart tartan tartans tartar tartaric
@@ -4068,7 +4068,7 @@ teethed teethes teething teetotal tektite tektites telecast telecasts telegenic 
 telegraph telegraphic telemeter telemetry teleology telepathy telephone telephony telephoto teleplay
 teleplays telesales telescope teletext teletexts telethon telethons teletype teletypes televise
 televised televises television telex telexed telexes telexing tell teller tellers tellies telling
-tellingly tells telltale telltales tellurium telly telnet temblor temblors temerity temp temped
+tellingly tells telltale telltales tellurium telly temblor temblors temerity temp temped
 temper tempera temperament temperas temperate temperature tempered tempering tempers tempest
 tempests tempestuous temping template templates temple temples tempo temporal temporary temporise
 temporize tempos temps tempt temptation tempted tempter tempters tempting temptress tempts tempura
@@ -4192,14 +4192,14 @@ tramming tramp tramped tramper trampers tramping trample trampled trampler tramp
 trampling trampoline tramps trams tramway tramways trance trances tranche tranches tranquil
 tranquility trans transact transaction transacts transatlantic transcend transcript transect
 transects transept transepts transfer transfers transfix transform transformer transfuse transient
-transistor transit transited transition transits transl translate translation translator translucent
+transistor transit transited transition transits translate translation translator translucent
 transmit transmits transmitter transmute transom transoms transparent transpire transplant transport
 transported transpose transship trap trapdoor trapdoors trapeze trapezes trapezium trapezoid
 trappable trapped trapper trappers trapping trappings traps trash trashcan trashcans trashed trashes
 trashier trashiest trashing trashy trauma traumas traumatic travail travailed travails travel
 traveled traveler travelers traveling travelled traveller travels traversal traverse traversed
 traverses travesty trawl trawled trawler trawlers trawling trawls tray trays treacherous treachery
-treacle treacly tread treading treadle treadled treadles treadling treadmill treads treas treason
+treacle treacly tread treading treadle treadled treadles treadling treadmill treads treason
 treasonable treasure treasured treasurer treasures treasury treat treatable treated treaties
 treating treatise treatises treatment treats treaty treble trebled trebles trebling tree treed
 treeing treeless treelike treeline trees treetop treetops trefoil trefoils trek trekked trekker
@@ -4385,7 +4385,7 @@ vanquish vans vantage vantages vape vaped vapes vapid vapidity vapidly vapidness
 vaporise vaporised vaporiser vaporises vaporize vaporized vaporizer vaporizes vaporous vapors
 vaporware vapory vapour vapours vapoury vaquero vaqueros variable variables variably variance
 variances variant variants variate variation varicose varied variegate varies varietal varietals
-varieties variety various variously varlet varlets varmint varmints varnish varnished varnishes vars
+varieties variety various variously varlet varlets varmint varmints varnish varnished varnishes
 varsities varsity vary varying vascular vase vasectomy vases vasomotor vassal vassalage vassals vast
 vaster vastest vastly vastness vasts vat vats vatted vatting vault vaulted vaulter vaulters vaulting
 vaults vaunt vaunted vaunting vaunts veal vector vectored vectoring vectors veejay veejays veep
@@ -4436,13 +4436,13 @@ vocabulary vocal vocalic vocalise vocalised vocalises vocalist vocalists vocaliz
 vocalizes vocally vocals vocation vocations vocative vocatives vodka vodkas vogue vogues voguish
 voice voiced voiceless voicemail voices voicing void voidable voided voiding voids voila voile
 volatile volcanic volcano volcanoes vole voles volition volley volleyball volleyed volleying volleys
-vols volt voltage voltages voltaic voltmeter volts voluble volubly volume volumes voluntary
+volt voltage voltages voltaic voltmeter volts voluble volubly volume volumes voluntary
 volunteer volute volutes vomit vomited vomiting vomits voodoo voodooed voodooing voodooism voodoos
 voracious voracity vortex vortexes votaries votary vote voted voter voters votes voting votive vouch
 vouched voucher vouchers vouches vouching vouchsafe vow vowed vowel vowels vowing vows voyage
 voyaged voyager voyagers voyages voyageur voyageurs voyaging voyeur voyeurism voyeurs vulcanise
 vulcanize vulgar vulgarer vulgarest vulgarian vulgarise vulgarism vulgarity vulgarize vulgarly
-vulnerable vulpine vulture vultures vulturous vulva vulvae vuvuzela vuvuzelas vying wabbit wabbits
+vulnerable vulpine vulture vultures vulturous vulva vulvae vuvuzela vuvuzelas vying
 wack wacker wackest wackier wackiest wackiness wacko wackos wacks wacky wad wadded wadding waddle
 waddled waddles waddling wade waded wader waders wades wadge wadges wadi wading wadis wads wafer
 wafers waffle waffled waffler wafflers waffles waffling waft wafted wafting wafts wag wage waged
@@ -4451,17 +4451,17 @@ waggishly waggle waggled waggles waggling waging wagon wagoner wagoners wagons w
 waif waifs wail wailed wailer wailers wailing wails wain wains wainscot wainscots waist waistband
 waistcoat waistline waists wait waited waiter waiters waiting waitress waits waitstaff waive waived
 waiver waivers waives waiving wake waked wakeful wakefully waken wakened wakening wakens wakes
-waking wakings waldo waldoes waldos wale waled wales waling walk walkabout walkaway walkaways walked
+waking wakings wale waled wales waling walk walkabout walkaway walkaways walked
 walker walkers walkies walking walkout walkouts walkover walkovers walks walkway walkways wall
 wallabies wallaby wallah wallahs wallboard walled wallet wallets walleye walleyed walleyes wallies
 walling wallop walloped walloping wallops wallow wallowed wallowing wallows wallpaper walls wally
 walnut walnuts walrus walruses waltz waltzed waltzer waltzers waltzes waltzing wampum wan wand
 wander wandered wanderer wanderers wandering wanderlust wanders wands wane waned wanes wangle
-wangled wangler wanglers wangles wangling waning wanly wanna wannabe wannabee wannabees wannabes
+wangled wangler wanglers wangles wangling waning wanly wanna wannabe wannabes
 wanner wanness wannest want wanted wanting wanton wantoned wantoning wantonly wantons wants wapiti
 wapitis war warble warbled warbler warblers warbles warbling warbonnet ward warded warden wardens
 warder warders warding wardress wardrobe wardrobes wardroom wardrooms wards ware warehouse wares
-warez warfare warhead warheads warhorse warhorses warier wariest warily wariness warlike warlock
+warfare warhead warheads warhorse warhorses warier wariest warily wariness warlike warlock
 warlocks warlord warlords warm warmed warmer warmers warmest warmhearted warming warmish warmly
 warmness warmonger warms warmth warn warned warning warnings warns warp warpaint warpath warpaths
 warped warping warplane warplanes warps warrant warranted warrants warranty warred warren warrens
@@ -4498,7 +4498,7 @@ welfare welkin well welled wellhead wellheads wellie wellies welling wellness we
 welshed welsher welshers welshes welshing welt welted welter weltered weltering welters welting
 welts wen wench wenches wend wended wending wends wens went wept were werewolf west westbound
 westerly western westerner westerns westward westwards wet wetland wetlands wetly wetness wets
-wetter wetters wettest wetting wetware wetwares whack whacked whacker whackers whacking whackings
+wetter wetters wettest wetting whack whacked whacker whackers whacking whackings
 whacks whale whaleboat whalebone whaled whaler whalers whales whaling wham whammed whammies whamming
 whammy whams wharf wharves what whatever whatnot whats whatsit whatsits wheal wheals wheat wheaten
 wheatgerm wheatmeal whee wheedle wheedled wheedler wheedlers wheedles wheedling wheel wheelbarrow
@@ -4554,7 +4554,7 @@ wizard wizardly wizardry wizards wizened woad wobble wobbled wobbles wobblier wo
 wobbly wodge wodges woe woebegone woeful woefuller woefully woes wok woke woken woks wold wolds wolf
 wolfed wolfhound wolfing wolfish wolfram wolfs wolverine wolves woman womanhood womanise womanised
 womaniser womanises womanish womanize womanized womanizer womanizes womankind womanlier womanlike
-womanly womb wombat wombats womble wombles wombs women womenfolk won wonder wondered wonderful
+womanly womb wombat wombats wombs women womenfolk won wonder wondered wonderful
 wonderfully wondering wonderland wonders wondrous wonk wonkier wonkiest wonks wonky wont wonted woo
 wood woodbine woodblock woodchuck woodcock woodcocks woodcraft woodcut woodcuts woodcutter wooded
 wooden woodener woodenest woodenly woodier woodies woodiest woodiness wooding woodland woodlands
@@ -4583,7 +4583,7 @@ wrinkle wrinkled wrinkles wrinklier wrinklies wrinkling wrinkly wrist wristband 
 writ writable write writer writers writes writhe writhed writhes writhing writing writings writs
 written wrong wrongdoer wronged wronger wrongest wrongful wronging wrongly wrongness wrongs wrote
 wroth wrought wrung wry wryer wryest wryly wryness wurst wursts wuss wusses wussier wussies wussiest
-wussy xenon xenophobe xerox xeroxed xeroxes xeroxing xrefs xterm xylem xylophone yacht yachted
+wussy xenon xenophobe xerox xeroxed xeroxes xeroxing xylem xylophone yacht yachted
 yachting yachts yachtsman yachtsmen yahoo yahoos yak yakked yakking yaks yam yammer yammered
 yammerer yammerers yammering yammers yams yang yank yanked yanking yanks yap yapped yapping yaps
 yard yardage yardages yardarm yardarms yardman yardmen yards yardstick yarmulke yarmulkes yarn yarns
@@ -4602,11 +4602,11 @@ ytterbium yttrium yuan yucca yuccas yuck yuckier yuckiest yucky yuk yukked yukki
 yuletide yum yummier yummiest yummy yup yuppie yuppies yuppified yuppifies yuppify yups yurt yurts
 zanier zanies zaniest zaniness zany zap zapped zapper zappers zapping zappy zaps zeal zealot
 zealotry zealots zealous zealously zebra zebras zebu zebus zed zeds zeitgeist zen zenith zeniths
-zenned zens zephyr zephyrs zeppelin zeppelins zero zeroed zeroes zeroing zeros zeroth zest zestful
+zephyr zephyrs zeppelin zeppelins zero zeroed zeroes zeroing zeros zeroth zest zestful
 zestfully zestier zestiest zests zesty zeta zetas zigzag zigzagged zigzags zilch zillion zillions
 zinc zincked zincking zincs zine zines zinfandel zing zinged zinger zingers zingier zingiest zinging
 zings zingy zinnia zinnias zip zipped zipper zippered zippering zippers zippier zippiest zipping
 zippy zips zircon zirconium zircons zit zither zithers zits zloties zloty zlotys zodiac zodiacal
 zodiacs zombie zombies zonal zonally zone zoned zones zoning zonked zoo zookeeper zoologist zoology
-zoom zoomed zooming zooms zoophyte zoophytes zoophytic zoos zorch zounds zucchini zucchinis zwieback
+zoom zoomed zooming zooms zoophyte zoophytes zoophytic zoos zounds zucchini zucchinis zwieback
 zydeco zygote zygotes zygotic zymurgy
