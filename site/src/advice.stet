@@ -1,5 +1,6 @@
 // What the words around a pool say about it: which letters it can hold, and what to do next.
 import ./attempt { Attempt, is_kept }
+import ./dictionary { has_word_within, is_word }
 import ./letters { can_spell, is_alphabetical, is_within, sizes_follow_counts, without }
 import ./river { drains_into, is_solution, streams_are_apart }
 
@@ -161,8 +162,16 @@ fn prompt(attempt: Attempt, at: Size) -> Text {
     if fits_around(words, attempt, at) { result != nothing_fits }
   }
 
+  // Nobody is asked for a word from letters that make none.
+  claim if result != nothing_fits and offer(attempt, at) is :letters(offered) {
+    any word: Text {
+      is_word(word) and word.size == attempt.river.pools[at].size() and is_within(word, offered)
+    }
+  }
+
   size = attempt.river.pools[at].size()
   match offer(attempt, at) {
+    :letters(offered) if not has_word_within(offered, size) => nothing_fits
     :letters(offered) if offered.size == size => "Rearrange these {size} letters into a word."
     :letters(_) => "Choose {size} of these letters that make a word."
     :anything => "Think of a word of {size} letters that will suit the streams around it."

@@ -93,6 +93,13 @@ test "each state of a pool has its own advice" {
     == "TAPER is a word, but it doesn’t match its streams."
 }
 
+test "a tray has to spell some word, though a rare or a crude one will do" {
+  // These leave A M O, then D M O for MOD, and then E H O R W.
+  expect sentence(attempt_of("MEADOW(dam owe)", ["dew"]), 1) == nothing_fits
+  expect sentence(attempt_of("MEADOW(dam owe)", ["awe"]), 1) != nothing_fits
+  expect sentence(attempt_of("OTHERWISE(hose write)", ["site"]), 1) != nothing_fits
+}
+
 test "the player is led to pools that still need a word" {
   expect first_pool(attempt_of("OPERATION-s(pirate(TEA rip) SOON)")) == 1
   expect first_pool(attempt_of("coastline(SILT ocean-t(CAT ONE))")) == 3

@@ -1,5 +1,5 @@
 // The built-in words. Each file has lower-case words with a space or a line break after each.
-import ./letters { is_plain }
+import ./letters { can_spell, is_plain, is_within }
 
 part proofs/dictionary
 
@@ -84,6 +84,19 @@ fn word_around(list: Str, position: Int) -> (Int, Int) {
   while start > 0 and not list[start - 1].is_space() { start -= 1 }
   while not list[end].is_space() { end += 1 }
   (start, end)
+}
+
+// Says whether `size` of these letters make an accepted word.
+pub fn has_word_within(letters: [u8], size: Size) -> Bool {
+  claim result == any text: Text {
+    is_word(text) and text.size == size and is_within(text.bytes, letters)
+  }
+
+  for word in accepted.text.words() {
+    if word.size == size and can_spell(word, letters) and is_word(word) { return true }
+  }
+
+  false
 }
 
 // The filter drops nothing. It stands in for a proof that the lookup finds every listed word.

@@ -25,6 +25,12 @@ test "the lookup agrees with a plain set on the near misses of every word" {
   }
 }
 
+test "a word is found among spare letters, at just its size and with no letter used twice" {
+  expect has_word_within("ahaxq", 3) and has_word_within("gmruyyzq", 7)
+  expect not has_word_within("gmruyzq", 7) and not has_word_within("ahaxq", 4)
+  expect not has_word_within("", 2)
+}
+
 test "every word is two or more plain letters" {
   for word in accepted_text.words() {
     expect word.size >= 2 and word.bytes.all(letter => letter is 'a'..='z')

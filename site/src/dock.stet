@@ -10,12 +10,16 @@ import ./letters { capitals }
 pub view Dock() {
   live is_finished = game.attempt.reaches_sea()
 
+  // The advice may take a search of the word list, so it isn't worked out again for each letter.
+  live settled = without_start(game.attempt, game.selected)
+  live sentence = advice.sentence(@settled, game.selected)
+
   <footer>
     <p id="advice" role="status">
       if @is_finished {
         <strong>"The river has reached the sea!"</strong>
       } else {
-        {advice.sentence(game.attempt, game.selected)}
+        {@sentence}
       }
     </p>
     <div class="controls">
@@ -30,6 +34,12 @@ pub view Dock() {
       </div>
     </div>
   </footer>
+}
+
+// Empties a pool that's only half typed, which makes no difference to its advice.
+fn without_start(take attempt: Attempt, at: Size) -> Attempt {
+  if not attempt.is_full(at) { attempt.enter(at, "") }
+  attempt
 }
 
 view Ending() {

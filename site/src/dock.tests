@@ -62,6 +62,23 @@ test "when another stream leaves too few letters, nothing can fit" {
   expect tray(tab) == ""
 }
 
+test "when the tray spells no word, it stays, and nothing is asked of it" {
+  tab = open_tab("/?river=11")
+  tab.type("Spring 2", "met")
+  expect advice_shown(tab) == "MET is flowing. On to the next pool!"
+  for start in ["", "melt"] {
+    tab.type("Junction 1", start)
+    expect advice_shown(tab) == "Nothing can fit here until one of your other words changes."
+    expect tray(tab) == "ELMTW"
+  }
+
+  tab.type("Junction 1", "meltw")
+  expect advice_shown(tab) == "MELTW isn’t in the word list."
+  tab.type("Spring 2", "toe")
+  tab.type("Junction 1", "melt")
+  expect advice_shown(tab) == "Rearrange these 5 letters into a word."
+}
+
 test "shuffling changes only the order of the letters" {
   tab = open_tab("/?river=11")
   tab.click("Spring 2")
