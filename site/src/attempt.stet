@@ -48,6 +48,13 @@ pub fn Attempt.holds_word(self, at: Size) -> Bool {
   @is_full(at) and is_word(@words[at])
 }
 
+// The pool has a whole, accepted word that isn't a fixed one.
+pub fn Attempt.holds_own_word(self, at: Size) -> Bool {
+  require at < @words.size
+
+  not @river.pools[at].is_fixed and @holds_word(at)
+}
+
 // If the player has a word in this pool, `words` has the same one there.
 pub spec fn is_kept(words: [Text], attempt: Attempt, at: Int) -> Bool {
   require 0 <= at < words.size == attempt.words.size

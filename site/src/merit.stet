@@ -69,11 +69,18 @@ pub fn Judge.merit(self, at: Size, word: Str) -> Merit {
   Merit {
     kept: Int(word == entered),
     earliest_kept: Int(word == entered) * @precedence[at],
-    everyday: Int(word == entered or word == answer or @familiar.has(word)),
+    everyday: Int(@is_everyday(at, word)),
     earliest_starts: Int(right == entered.size) * @precedence[at],
     right_letters: right * @letter_worth[at],
     answers: Int(word == answer),
   }
+}
+
+// A word is rare unless it's familiar, or it's the player's own or the river's answer in this pool.
+pub fn Judge.is_everyday(self, at: Size, word: Str) -> Bool {
+  require at < @attempt.words.size
+
+  word == @attempt.words[at] or word == @attempt.river.pools[at].answer or @familiar.has(word)
 }
 
 // Returns how many letters two words start with in common.

@@ -8,7 +8,7 @@ import ./river { River }
 import ./solutions { all_solutions, sample_rivers }
 
 // Leaves the solutions that score highest.
-fn keep_best(edit solutions: List<List<Text>>, score: fn([Text]) -> Int) {
+pub fn keep_best(edit solutions: List<List<Text>>, score: fn([Text]) -> Int) {
   best = solutions.map(words => score(words)).max()
   solutions.retain(words => score(words) == best)
 }
@@ -17,7 +17,7 @@ fn count_pools(attempt: Attempt, passes: fn(Size) -> Bool) -> Int {
   List.filled_by(attempt.words.size, at => at).count(at => passes(at))
 }
 
-fn count_kept(words: [Text], attempt: Attempt) -> Int {
+pub fn count_kept(words: [Text], attempt: Attempt) -> Int {
   count_pools(attempt, at => words[at] == attempt.words[at])
 }
 
@@ -31,7 +31,7 @@ fn brought_in(words: [Text], attempt: Attempt) -> List<Text> {
   brought
 }
 
-fn count_rare(words: [Text], attempt: Attempt, familiar: Set<Text>) -> Int {
+pub fn count_rare(words: [Text], attempt: Attempt, familiar: Set<Text>) -> Int {
   brought_in(words, attempt).count(word => not familiar.has(word))
 }
 
@@ -71,7 +71,7 @@ fn fair_hints(attempt: Attempt, take goals: List<List<Text>>, selected: Size) ->
 }
 
 // Fills a river from two of its solutions, with some words cut short or mistyped.
-fn muddle(river: River, solutions: [List<Text>], edit rng: Rng) -> Attempt {
+pub fn muddle(river: River, solutions: [List<Text>], edit rng: Rng) -> Attempt {
   sources = [solutions[rng.below(solutions.size)], solutions[rng.below(solutions.size)]]
   var attempt = Attempt(river)
   for at in 0..river.pools.size {
@@ -84,7 +84,7 @@ fn muddle(river: River, solutions: [List<Text>], edit rng: Rng) -> Attempt {
 }
 
 // Two rivers of the day, and some that have an offensive word among their solutions.
-const more_rivers: List<Text> = [
+pub const more_rivers: List<Text> = [
   "HOSPITABLE(slope-e(peel SO) habit(hi TAB))",
   "PERSPIRATION(repair-o(RIPE oar) piston(sin TOP))",
   "ATTIRE(tie art)",

@@ -1,0 +1,106 @@
+// Check: which of the player's words can reach the sea, and how long each answer stays true.
+import ./attempt { Attempt }
+import ./dictionary
+import ./merit { Judge }
+import ./prospects { can_win, winning_words }
+import ./river { is_solution }
+import ./search
+
+pub table Mark | label: Str {
+  dead_end     | "dead end"
+  on_course    | "on course"
+  clash        | "clash"
+}
+
+// A mark, or none, for each pool of an attempt. No mark is ever false.
+pub type Verdict { pub readonly attempt: Attempt, pub readonly marks: List<Mark?> }
+  claim @marks.size == @attempt.words.size
+  claim every at, mark in @marks { mark is none or @attempt.holds_own_word(at) }
+  claim every at, mark in @marks {
+    mark is none or (mark == Mark.dead_end) != can_win(@attempt.river, at, @attempt.words[at])
+  }
+  claim any words: List<Text> { stays_on_course(words, @attempt, @marks) }
+  claim every words: List<Text> {
+    if stays_on_course(words, @attempt, @marks) {
+      every at, mark in @marks { mark != Mark.clash or words[at] != @attempt.words[at] }
+    }
+  }
+
+// A solution that has all the words that are marked as on course.
+pub spec fn stays_on_course(words: [Text], attempt: Attempt, marks: [Mark?]) -> Bool {
+  is_solution(attempt.river, words) and keeps_course(words, attempt, marks)
+}
+
+spec fn keeps_course(words: [Text], attempt: Attempt, marks: [Mark?]) -> Bool {
+  marks.size == words.size == attempt.words.size
+    and every at, mark in marks { mark != Mark.on_course or words[at] == attempt.words[at] }
+}
+
+pub fn Verdict.new(take attempt: Attempt) -> Verdict {
+  claim result.attempt == attempt and every mark in result.marks { mark is none }
+
+  Verdict { marks: List.filled(attempt.words.size, none), attempt }
+}
+
+// Returns the marks that still stand now that the player has got to `attempt`. A mark goes when its
+// word changes, and a clash also goes when a word on course does.
+pub fn Verdict.after(self, attempt: Attempt) -> Verdict {
+  claim result.attempt == attempt
+  claim every at, mark in result.marks {
+    mark
+      == if attempt.river == @attempt.river
+          and attempt.words[at] == @attempt.words[at]
+          and (@marks[at] != Mark.clash or keeps_course(attempt.words, @attempt, @marks)) {
+            @marks[at]
+          } else {
+            none
+          }
+  }
+
+  if attempt.river != @attempt.river { return Verdict(attempt) }
+  var marks = copy @marks, has_left_course = false
+  for at, word in attempt.words {
+    if word == @attempt.words[at] { continue }
+    if marks[at] == Mark.on_course { has_left_course = true }
+    marks[at] = none
+  }
+
+  if has_left_course {
+    marks = marks.map(mark => if mark == Mark.clash { none } else { mark })
+  }
+
+  Verdict { attempt, marks }
+}
+
+// Returns the earliest pool that has a dead end or a clash.
+pub fn Verdict.first_trouble(self) -> Size? {
+  @marks.find_where(mark => mark == Mark.dead_end or mark == Mark.clash)
+}
+
+// `needs_rare_word` is about the words that are on course.
+pub data Report { verdict: Verdict, needs_rare_word: Bool }
+
+pub fn check(attempt: Attempt) -> Report {
+  winning = winning_words(attempt.river)
+  familiar = dictionary.familiar_words()
+  judge = Judge(attempt, 0, familiar)
+  everyday = best_among(
+    judge,
+    List.filled_by(winning.size, at => winning[at].filter(word => judge.is_everyday(at, word))),
+  )
+  widest = best_among(judge, winning)
+  needs_rare_word = widest.merit.kept > everyday.merit.kept
+  goal = if needs_rare_word { widest.words } else { everyday.words }
+  marks = List.filled_by(goal.size, at => mark_for(attempt, at, goal[at], winning[at]))
+  Report { verdict: Verdict { attempt, marks }, needs_rare_word }
+}
+
+fn best_among(judge: Judge, choices: [List<Text>]) -> search.Way {
+  search.best_solution(judge, choices) else panic("a river's own answers are a solution")
+}
+
+fn mark_for(attempt: Attempt, at: Size, goal: Str, winning: [Text]) -> Mark? {
+  if not attempt.holds_own_word(at) { return none }
+  word = attempt.words[at]
+  if word == goal { :on_course } else if winning.has(word) { :clash } else { :dead_end }
+}
