@@ -1,9 +1,10 @@
 // Check: which of the player's words can reach the sea, and how long each answer stays true.
-import ./attempt { Attempt }
+import json { Json }
+import ./attempt { Attempt, flows }
 import ./dictionary
 import ./merit { Judge }
 import ./prospects { can_win, winning_words }
-import ./river { is_solution }
+import ./river { River, is_solution }
 import ./search
 
 pub table Mark | label: Str {
@@ -70,6 +71,41 @@ pub fn Verdict.after(self, attempt: Attempt) -> Verdict {
   }
 
   Verdict { attempt, marks }
+}
+
+// A word that's been found not to win in a pool.
+pub data DeadEnd { at: Size, word: Text }
+pub DeadEnd is Json
+
+pub spec fn are_dead(listed: [DeadEnd], river: River) -> Bool {
+  every entry in listed { not can_win(river, entry.at, entry.word) }
+}
+
+pub fn Verdict.dead_ends(self) -> List<DeadEnd> {
+  claim every entry: DeadEnd {
+    result.has(entry) == (entry.at < @marks.size and @marks[entry.at] == Mark.dead_end and entry.word == @attempt.words[entry.at])
+  }
+
+  var found = List<DeadEnd>()
+  for at, mark in @marks {
+    if mark == Mark.dead_end { found.push(DeadEnd { at, word: @attempt.words[at] }) }
+  }
+
+  found
+}
+
+// Returns the mark that a pool shows. A word that's listed as a dead end there needs no check.
+pub fn Verdict.shown(self, at: Size, listed: [DeadEnd]) -> Mark? {
+  require at < @marks.size
+  claim if flows(@attempt, @marks.size - 1) or not @attempt.holds_own_word(at) { result is none }
+  claim result is none or result == @marks[at] or (result == Mark.dead_end and @marks[at] is none)
+  claim if result == Mark.dead_end and are_dead(listed, @attempt.river) {
+    not can_win(@attempt.river, at, @attempt.words[at])
+  }
+
+  if @attempt.reaches_sea() or not @attempt.holds_own_word(at) { return none }
+  if @marks[at] is some(mark) { return mark }
+  if listed.has(DeadEnd { at, word: @attempt.words[at] }) { :dead_end } else { none }
 }
 
 // Returns the earliest pool that has a dead end or a clash.

@@ -2,15 +2,25 @@
 import json { Json }
 import ./atlas
 import ./attempt { Attempt }
+import ./checking { DeadEnd, Verdict, are_dead }
 import ./dictionary { words_are_plain }
 import ./hints { Hint }
 import ./letters { is_plain, letters_in }
 import ./notation { is_same_puzzle, written }
 import ./promises { solutions_are_what_win }
+import ./prospects { can_win, winning_words }
 import ./river { River, is_solution }
 
 // `has_reached_sea` stays true once it's been earned, whatever happens to the words.
-pub data Progress { words: List<Text> = [], hints: Int = 0, has_reached_sea: Bool = false }
+pub data Progress {
+  words: List<Text> = [],
+  hints: Int = 0,
+  has_reached_sea: Bool = false,
+  checks: Int = 0,
+  // Those of all the pools, newest first.
+  dead_ends: List<DeadEnd> = [],
+}
+
 pub Progress is Json
 
 // The key is the river's notation, so that saved words can never land in a different puzzle.
@@ -49,6 +59,10 @@ spec fn changes_only(before: Logbook, after: Logbook, river: River) -> Bool {
       if key.bytes == written(other) { after.rivers.get(key) == before.rivers.get(key) }
     }
   }
+}
+
+spec fn keeps_findings(before: Progress, after: Progress) -> Bool {
+  after.checks == before.checks and after.dead_ends == before.dead_ends
 }
 
 pub fn Logbook.new() -> Logbook {
@@ -92,6 +106,7 @@ pub fn Logbook.enter(edit self, river: River, at: Size, typed: Str) {
   require at < river.pools.size
   claim changes_only(old self, self, river)
   claim @progress(river).hints == old @progress(river).hints
+  claim keeps_findings(old @progress(river), @progress(river))
   claim if river.pools[at].is_fixed {
     identical(self, old self)
   } else {
@@ -109,16 +124,59 @@ pub fn Logbook.enter(edit self, river: River, at: Size, typed: Str) {
   @record(attempt)
 }
 
+// If the hint replaces a dead end, that's listed.
 pub fn Logbook.take_hint(edit self, river: River, hint: Hint) {
   require hint.at < river.pools.size
+  spec replaced = DeadEnd { at: hint.at, word: old @attempt(river).words[hint.at] }
   claim changes_only(old self, self, river)
   claim @progress(river).hints == old @progress(river).hints + 1
   claim every at, word in @attempt(river).words {
     at == hint.at or word == (old self).attempt(river).words[at]
   }
 
+  claim @progress(river).checks == old @progress(river).checks
+  claim every entry: DeadEnd {
+    @progress(river).dead_ends.has(entry)
+      == ((old @progress(river)).dead_ends.has(entry)
+        or (entry == replaced
+          and (old @attempt(river)).holds_own_word(hint.at)
+          and not can_win(river, entry.at, entry.word)))
+  }
+
+  attempt = @attempt(river)
+  entry = DeadEnd { at: hint.at, word: attempt.words[hint.at] }
+  is_dead = attempt.holds_own_word(hint.at) and not winning_words(river)[hint.at].has(entry.word)
   @enter(river, hint.at, hint.start)
-  @rivers.get_or_insert(notation.write(river), Progress {}).hints += 1
+  edit progress = @rivers.get_or_insert(notation.write(river), Progress {})
+  progress.hints += 1
+  if is_dead { list_first(edit progress.dead_ends, entry) }
+}
+
+// Counts a check, and lists the dead ends that it found.
+pub fn Logbook.record_check(edit self, verdict: Verdict) {
+  spec river = verdict.attempt.river
+  spec before = old @progress(river)
+  claim changes_only(old self, self, river)
+
+  // No letter changes.
+  claim @progress(river)
+    == Progress { ..before, checks: before.checks + 1, dead_ends: @progress(river).dead_ends }
+
+  claim every entry: DeadEnd {
+    @progress(river).dead_ends.has(entry)
+      == (before.dead_ends.has(entry) or verdict.dead_ends().has(entry))
+  }
+
+  claim if are_dead(before.dead_ends, river) { are_dead(@progress(river).dead_ends, river) }
+
+  edit progress = @rivers.get_or_insert(notation.write(verdict.attempt.river), Progress {})
+  progress.checks += 1
+  for entry in verdict.dead_ends() { list_first(edit progress.dead_ends, entry) }
+}
+
+// One that's already listed keeps its place.
+fn list_first(edit listed: List<DeadEnd>, entry: DeadEnd) {
+  if not listed.has(entry) { listed.insert(0, entry) }
 }
 
 // Starts a river over, and returns what it had, for `restore`.
@@ -135,6 +193,12 @@ pub fn Logbook.drain(edit self, river: River) -> Progress {
 pub fn Logbook.restore(edit self, river: River, drained: Progress) {
   claim changes_only(old self, self, river)
   claim @progress(river).hints == old @progress(river).hints + drained.hints
+  claim @progress(river).checks == old @progress(river).checks + drained.checks
+  claim every entry: DeadEnd {
+    @progress(river).dead_ends.has(entry)
+      == ((old @progress(river)).dead_ends.has(entry) or drained.dead_ends.has(entry))
+  }
+
   claim @progress(river).has_reached_sea
     == (old @progress(river).has_reached_sea or @attempt(river).reaches_sea())
 
@@ -149,7 +213,11 @@ pub fn Logbook.restore(edit self, river: River, drained: Progress) {
     if at < river.pools.size and word.starts_with(attempt.words[at]) { attempt.enter(at, word) }
   }
 
-  @rivers.get_or_insert(notation.write(river), Progress {}).hints += drained.hints
+  edit progress = @rivers.get_or_insert(notation.write(river), Progress {})
+  progress.hints += drained.hints
+  progress.checks += drained.checks
+  older = drained.dead_ends.filter(entry => not progress.dead_ends.has(entry))
+  progress.dead_ends.append(older)
   @record(attempt)
 }
 
@@ -159,6 +227,7 @@ fn Logbook.record(edit self, attempt: Attempt) {
   claim changes_only(old self, self, attempt.river)
   claim @attempt(attempt.river) == attempt
   claim @progress(attempt.river).hints == old @progress(attempt.river).hints
+  claim keeps_findings(old @progress(attempt.river), @progress(attempt.river))
   claim @progress(attempt.river).has_reached_sea
     == (old @progress(attempt.river).has_reached_sea or attempt.reaches_sea())
 

@@ -1,3 +1,4 @@
+import ./checking { check }
 import ./helpers { river_of }
 
 test "each river keeps its own words" {
@@ -50,4 +51,45 @@ test "drained words come back around newer ones, and can finish the river with t
   log.enter(meadow, 1, "woe")
   log.restore(meadow, drained)
   expect log.progress(meadow) == Progress { words: ["mad", "woe", "meadow"], has_reached_sea: true }
+}
+
+const picnic = "WATERMELON-i(towel-o(OWL toe) marine-l(elm RAIN))"
+
+fn enter_and_check(edit log: Logbook, at: Size, word: Str) {
+  log.enter(river_of(picnic), at, word)
+  log.record_check(check(log.attempt(river_of(picnic))).verdict)
+}
+
+fn listed(log: Logbook, river: Str) -> List<Text> {
+  log.progress(river_of(river)).dead_ends.map(entry => "{entry.at} {entry.word}")
+}
+
+test "checks are counted, and list each dead end once, newest first" {
+  var log = Logbook()
+  for word in ["met", "tee", "toe", "met"] { enter_and_check(edit log, 1, word) }
+  expect listed(log, picnic) == ["1 tee", "1 met"]
+  enter_and_check(edit log, 3, "met")
+  expect listed(log, picnic) == ["3 met", "1 tee", "1 met"]
+  expect log.progress(river_of(picnic)).checks == 5
+}
+
+test "drained dead ends come back after newer ones, without repeats, and so does the count" {
+  var log = Logbook()
+  for word in ["met", "zoo", "tee"] { enter_and_check(edit log, 1, word) }
+  drained = log.drain(river_of(picnic))
+  expect log.progress(river_of(picnic)) == Progress {}
+  enter_and_check(edit log, 1, "zoo")
+  log.restore(river_of(picnic), drained)
+  expect listed(log, picnic) == ["1 zoo", "1 tee", "1 met"]
+  expect log.progress(river_of(picnic)).checks == 4
+}
+
+test "a hint lists what it replaces only if that's a whole word that can't win" {
+  (word, is_listed) = each(("zoo", true), ("zo", false), ("zzo", false), ("awe", false))
+  meadow = river_of("MEADOW(dam owe)")
+  var log = Logbook()
+  log.enter(meadow, 0, word)
+  log.take_hint(meadow, Hint { at: 0, start: "d" })
+  expect listed(log, "MEADOW(dam owe)") == if is_listed { ["0 zoo"] } else { [] }
+  expect log.progress(meadow).checks == 0
 }

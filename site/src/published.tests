@@ -40,6 +40,12 @@ test "the familiar words, which every day's river is drawn from, are the same an
   expect fingerprint(dictionary.familiar_words()) == "ab933d78c7dd4952"
 }
 
+// A saved dead end is believed. Removing words leaves it true, so then just update this. But a word
+// that's added may bring one to life, so then the saved lists have to be dropped or checked again.
+test "the accepted words, by which the saved dead ends were judged, are the same" {
+  expect fingerprint(dictionary.accepted_words()) == "4bdc49881bb80350"
+}
+
 test "the atlas keeps its sixteen rivers, under the same numbers" {
   expect fingerprint(atlas.entries[..16].map(entry => notation.write(entry.river)))
     == "ff3f2d6f5c9532aa"
