@@ -1,5 +1,6 @@
 // What the words around a pool say about it: which letters it can hold, and what to do next.
 import ./attempt { Attempt, is_kept }
+import ./checking { Mark }
 import ./dictionary { has_word_within, is_word }
 import ./letters { can_spell, is_alphabetical, is_within, sizes_follow_counts, without }
 import ./river { drains_into, is_solution, streams_are_apart }
@@ -116,8 +117,13 @@ fn wanted_from(attempt: Attempt, at: Size) -> Offer {
 }
 
 // Returns a sentence or two about the pool that the player has picked.
-pub fn sentence(attempt: Attempt, at: Size) -> Text {
+pub fn sentence(attempt: Attempt, at: Size, mark: Mark? = none) -> Text {
   word = attempt.words[at].upper_ascii()
+  if mark == Mark.dead_end { return "{word} is a dead end." }
+  if mark == Mark.clash {
+    return "{word} can reach the sea, but not with your other words."
+  }
+
   if attempt.river.pools[at].is_fixed { return "{word} is fixed. Pick another pool to fill." }
   if not attempt.is_full(at) { return prompt(attempt, at) }
   if not attempt.holds_word(at) { return "{word} isn’t in the word list." }

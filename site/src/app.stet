@@ -13,8 +13,8 @@ import ./map { RiverMap }
 // The built page works from any folder of a site.
 const config = site.Config { base: "./" }
 
-// Nothing is saved but by these three, which go through the logbook's own methods.
-claim never uses Storage.set except [game.enter, game.take_hint, game.start_over]
+// Nothing is saved but by these four, which go through the logbook's own methods.
+claim never uses Storage.set except [game.enter, game.check, game.take_hint, game.start_over]
 
 var window_size = Window.size()
 

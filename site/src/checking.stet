@@ -83,7 +83,10 @@ pub spec fn are_dead(listed: [DeadEnd], river: River) -> Bool {
 
 pub fn Verdict.dead_ends(self) -> List<DeadEnd> {
   claim every entry: DeadEnd {
-    result.has(entry) == (entry.at < @marks.size and @marks[entry.at] == Mark.dead_end and entry.word == @attempt.words[entry.at])
+    result.has(entry)
+      == (entry.at < @marks.size
+        and @marks[entry.at] == Mark.dead_end
+        and entry.word == @attempt.words[entry.at])
   }
 
   var found = List<DeadEnd>()

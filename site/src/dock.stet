@@ -12,20 +12,24 @@ pub view Dock() {
 
   // The advice may take a search of the word list, so it isn't worked out again for each letter.
   live settled = without_start(game.attempt, game.selected)
-  live sentence = advice.sentence(@settled, game.selected)
+  live mark = game.marks[game.selected]
+  live sentence = advice.sentence(@settled, game.selected, mark: @mark)
 
   <footer>
     <p id="advice" role="status">
       if @is_finished {
         <strong>"The river has reached the sea!"</strong>
       } else {
-        {@sentence}
+        {game.remark else @sentence}
       }
     </p>
     <div class="controls">
       if @is_finished { <Ending/> } else { <Tray attempt={game.attempt} at={game.selected}/> }
       <div class="tools">
         if not @is_finished {
+          <button disabled={not game.can_check} on.click={game.check()}>
+            <Icon name={icons.search_check}/>"Check"
+          </button>
           <button on.click={game.take_hint()}><Icon name={icons.lightbulb}/>"Hint"</button>
         }
         <button disabled={game.attempt == Attempt(game.river)} on.click={game.start_over()}>
@@ -43,7 +47,7 @@ fn without_start(take attempt: Attempt, at: Size) -> Attempt {
 }
 
 view Ending() {
-  <p id="score">{score(game.attempt, game.hints_taken)}</p>
+  <p id="score">{score(game.attempt, game.progress.hints)}</p>
   <button id="next" on.click={game.go_on()}>"Next river" <Icon name={icons.arrow_right}/></button>
 }
 

@@ -3,6 +3,8 @@ import router
 import storage
 import widgets/toasts
 import ./advice
+import ./attempt { Attempt }
+import ./checking { Verdict }
 import ./hints
 import ./logbook { Logbook }
 import ./making { Grade }
@@ -24,7 +26,7 @@ pub live trip = @addressed else @home
 pub live river = @trip.river()
 pub live river_key = notation.write(@river)
 pub live attempt = @log.attempt(@river)
-pub live hints_taken = @log.progress(@river).hints
+pub live progress = @log.progress(@river)
 
 // The pool that was picked last, and the key of the river that it's in.
 var picked: (Text, Size)? = none
@@ -35,7 +37,35 @@ pub live selected: Size = match @picked {
   else => advice.first_pool(@attempt)
 }
 
-// Counts the times that the player has chosen a river, or changed a pool by a letter or a hint.
+// The last check's marks. They're read only through `verdict`, so they're never out of date.
+var checked = Verdict(@attempt)
+live verdict = @checked.after(@attempt)
+pub live marks = List.filled_by(@attempt.words.size, at => @verdict.shown(at, @progress.dead_ends))
+
+pub live can_check = List
+  .filled_by(@marks.size, at => at)
+  .any(at => @attempt.holds_own_word(at) and @marks[at] is none)
+
+// Something for the dock to say in place of its advice, until the letters or the selection change.
+data Remark { text: Text, attempt: Attempt, at: Size }
+
+var last_remark: Remark? = none
+
+pub live remark: Text? = match @last_remark {
+  some(said) if said.attempt == @attempt and said.at == @selected => said.text
+  else => none
+}
+
+// A mark or a remark that has gone doesn't come back. This hears other tabs, and Back, too.
+task forget {
+  restart on @attempt, @selected
+
+  @checked = @verdict
+  if @remark is none { @last_remark = none }
+}
+
+// Counts the times that the player has chosen a river, changed a pool by a letter or a hint, or
+// been sent to one by a check.
 pub var move_count = 0
 
 pub fn go(trip: Trip) {
@@ -80,6 +110,24 @@ pub fn take_hint() {
   current = copy @river
   @saved.change(it => it.take_hint(current, hint))
   @move_count += 1
+}
+
+pub fn check() {
+  report = checking.check(@attempt)
+  @saved.change(it => it.record_check(report.verdict))
+  @checked = report.verdict
+  if report.verdict.first_trouble() is some(at) {
+    select(at)
+    @move_count += 1
+  } else if report.needs_rare_word {
+    say("Your words can reach the sea, but only with a rare word.", report.verdict.attempt)
+  } else {
+    say("Your words can reach the sea.", report.verdict.attempt)
+  }
+}
+
+fn say(text: Str, about: Attempt) {
+  @last_remark = Remark { text, attempt: about, at: @selected }
 }
 
 pub action start_over() {

@@ -14,6 +14,10 @@ p { margin: 12px 0; color: inherit; }
   color: #fff;
 }
 
+ul { margin: -6px 0 12px; padding: 0; }
+li { display: flex; gap: 8px; margin: 4px 0; }
+li :global(svg) { flex: none; font-size: 1.35em; }
+
 .word { display: flex; gap: 2px; }
 
 b, .sandbar { color: var(--ink); font: 700 clamp(0.7rem, 3.1vw, 1.15rem) / 1.7 var(--font-heading); }

@@ -1,5 +1,6 @@
 // The dialog that explains the game.
 import widgets/dialog
+import ./badge { Badge }
 import ./letters { capitals }
 
 pub view Help(on.close) {
@@ -25,6 +26,21 @@ pub view Help(on.close) {
       <span class="left-over">"left over"</span>
       "."
     </p>
+    <p><strong>"Check"</strong> " marks your words, and gives no letter away."</p>
+    <ul>
+      <li>
+        <Badge mark={:on_course}/>
+        <span><strong>"On course"</strong> " words can all reach the sea together."</span>
+      </li>
+      <li>
+        <Badge mark={:clash}/>
+        <span>"A " <strong>"clash"</strong> " can reach it, but not with those."</span>
+      </li>
+      <li>
+        <Badge mark={:dead_end}/>
+        <span>"A " <strong>"dead end"</strong> " never can, so its pool remembers it."</span>
+      </li>
+    </ul>
     <p class="wide-only">
       "Type into the ringed pool. "
       <kbd>"Enter"</kbd>

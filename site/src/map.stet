@@ -78,7 +78,7 @@ const clearance = 8.0
 // the window. If there isn't room for them all, the top of them is shown.
 fn bring_into_view(at: Size) {
   (some(tiles), some(dock)) = (page.rect("#pool-{at}"), page.rect("footer")) else return
-  highest = page.rect("#pool-{at} .sandbar") else tiles
+  highest = page.rect("#pool-{at} .sandbar") else page.rect("#pool-{at} .mark") else tiles
   lowest = page.rect("#pool-{at} .notes") else tiles
   hidden_by_dock = max(lowest.y + lowest.height + clearance - dock.y, 0.0)
   distance = min(hidden_by_dock, highest.y - clearance)

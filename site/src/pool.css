@@ -64,6 +64,20 @@ input {
   scroll-margin-block: 6rem 11rem;
 }
 
+/* A junction has its sandbar above and its notes below, so its mark goes beside it. */
+.mark {
+  position: absolute;
+  right: calc(100% + 2px);
+  top: -0.35em;
+  display: flex;
+  margin: 0;
+  font-size: clamp(15px, var(--tile-width) * 0.72, 28px);
+  pointer-events: none;
+}
+
+/* A spring's neighbor may be too close for that. */
+.spring .mark { inset: auto calc(100% - 0.55em) 100% auto; }
+
 .sandbar {
   position: absolute;
   left: 50%;

@@ -1,5 +1,6 @@
 // One pool on the map: its tiles, the field that's hidden over them, and a junction's signs.
 import ./attempt { Attempt }
+import ./badge { Badge }
 import ./game
 import ./layout { Spot }
 import ./letters { capitals }
@@ -10,6 +11,7 @@ pub view PoolTiles(attempt: Attempt, at: Size, spot: Spot) {
   live word = attempt.words[at]
   live is_wet = attempt.is_wet(at)
   live is_unknown = attempt.is_full(at) and not attempt.holds_word(at)
+  live mark = game.marks.get(at) else none
 
   // The caret can't be seen, so it's kept at the end, where the next tile is.
   fn select() {
@@ -20,6 +22,7 @@ pub view PoolTiles(attempt: Attempt, at: Size, spot: Spot) {
   <div
     id="pool-{at}"
     class="pool"
+    class.spring={@pool.meeting is none}
     class.fixed={@pool.is_fixed}
     class.selected={game.selected == at and not attempt.reaches_sea()}
     class.wet={@is_wet}
@@ -58,6 +61,9 @@ pub view PoolTiles(attempt: Attempt, at: Size, spot: Spot) {
     />
     <div id="signs-{at}">
       <span class="sr-only">{describe(attempt, at)}</span>
+      if @mark is some(mark) {
+        <p class="mark"><Badge mark={mark}/><span class="sr-only">"Marked: {mark.label}."</span></p>
+      }
       if @pool.meeting is some(meeting) and not meeting.sandbar.is_empty() {
         <p class="sandbar">
           <span class="sr-only">"Sandbar: "</span>"−{meeting.sandbar.upper_ascii()}"

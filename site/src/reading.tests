@@ -7,3 +7,13 @@ pub fn words_shown(tab: BrowserTab) -> List<Text> {
 }
 
 pub fn advice_shown(tab: BrowserTab) -> Text { tab.texts(css("#advice")).join("") }
+
+// Returns each pool's mark as a screen reader has it, upstream first, with a dash for none.
+pub fn marks_shown(tab: BrowserTab) -> Text {
+  List
+    .filled_by(tab.count(css(".pool")), at => {
+      said = tab.texts(css("#signs-{at} .mark .sr-only")).join("")
+      if said.is_empty() { "-" } else { said.replace("Marked: ", "").replace(".", "") }
+    })
+    .join(", ")
+}
