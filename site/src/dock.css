@@ -34,6 +34,21 @@ button.icon { width: 42px; }
 button:hover:enabled { background: #ffffff33; }
 :focus-visible { outline: 3px solid #fff; outline-offset: 2px; }
 
+/* Those that don't fit wrap out of sight. The line takes up what the dock has to spare below. */
+#dead-ends {
+  display: flex;
+  flex-wrap: wrap;
+  justify-content: center;
+  column-gap: 0.7em;
+  height: 18px;
+  margin: -3px 0 -10px;
+  overflow: clip;
+  font-size: 0.85rem;
+  line-height: 18px;
+}
+
+#dead-ends s { font-weight: 700; letter-spacing: 0.05em; text-decoration-color: #ff9c86; }
+
 #score { margin: 0; }
 
 #next {
@@ -62,10 +77,16 @@ button.letter:hover:enabled { background: var(--sandbar); }
 button.letter:disabled { opacity: 0.25; }
 
 @media (width < 640px) {
-  footer { min-height: 150px; }
+  footer { min-height: 158px; }
   #advice { font-size: 0.95rem; }
   .tray, #score { flex-basis: 100%; }
   .tray { gap: 4px; }
   .controls { column-gap: 6px; }
   button.letter { width: 36px; height: 42px; }
+}
+
+/* This keeps the buttons to one row. */
+@media (width < 420px) {
+  .tools button:not(.icon) { padding-inline: 8px; }
+  .tools button:not(.icon) :global(svg) { display: none; }
 }

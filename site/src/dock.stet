@@ -6,9 +6,12 @@ import ./attempt { Attempt }
 import ./dictionary
 import ./game
 import ./letters { capitals }
+import ./logbook { Progress }
 
 pub view Dock() {
   live is_finished = game.attempt.reaches_sea()
+  live is_untouched =
+    game.attempt == Attempt(game.river) and game.progress.checks == 0 and game.progress.dead_ends.is_empty()
 
   // The advice may take a search of the word list, so it isn't worked out again for each letter.
   live settled = without_start(game.attempt, game.selected)
@@ -32,11 +35,12 @@ pub view Dock() {
           </button>
           <button on.click={game.take_hint()}><Icon name={icons.lightbulb}/>"Hint"</button>
         }
-        <button disabled={game.attempt == Attempt(game.river)} on.click={game.start_over()}>
+        <button disabled={@is_untouched} on.click={game.start_over()}>
           <Icon name={icons.rotate_ccw}/>"Start over"
         </button>
       </div>
     </div>
+    if not @is_finished { <DeadEnds at={game.selected}/> }
   </footer>
 }
 
@@ -47,16 +51,30 @@ fn without_start(take attempt: Attempt, at: Size) -> Attempt {
 }
 
 view Ending() {
-  <p id="score">{score(game.attempt, game.progress.hints)}</p>
+  <p id="score">{score(game.attempt, game.progress)}</p>
   <button id="next" on.click={game.go_on()}>"Next river" <Icon name={icons.arrow_right}/></button>
 }
 
-fn score(attempt: Attempt, hints: Int) -> Text {
+fn score(attempt: Attempt, progress: Progress) -> Text {
   found = attempt.river.pools.count(pool => not pool.is_fixed).with_noun("word", "words")
-  if hints == 0 {
-    "{found}, and no hints."
+  hints = if progress.hints == 0 { "no hints" } else { progress.hints.with_noun("hint", "hints") }
+  if progress.checks > 0 {
+    "{found}, with {progress.checks.with_noun("check", "checks")} and {hints}."
+  } else if progress.hints > 0 {
+    "{found}, with {hints}."
   } else {
-    "{found}, with {hints.with_noun("hint", "hints")}."
+    "{found}, and {hints}."
+  }
+}
+
+view DeadEnds(at: Size) {
+  live listed = game.progress.dead_ends.filter(entry => entry.at == at)
+
+  if not @listed.is_empty() {
+    <p id="dead-ends">
+      <span>"Dead ends here:"</span>
+      for place, entry in @listed key place { <s>{entry.word.upper_ascii()}</s> }
+    </p>
   }
 }
 

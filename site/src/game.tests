@@ -41,10 +41,10 @@ table Place | address: Str                 | written: Str {
   linked    | "/?map=cGlyYXRlKFRFQSByaXAp" | "pirate(TEA rip)"
 }
 
-type Move = visit(Place) | solve | mistype | hint | start_over | reload
+type Move = visit(Place) | solve | mistype | check | hint | start_over | reload
 
-const moves: List<Move> =
-  Place.all.map(place => Move.visit(place)) + [:solve, :mistype, :hint, :hint, :start_over, :reload]
+const moves: List<Move> = Place.all.map(place => Move.visit(place))
+  + [:solve, :mistype, :check, :check, :hint, :hint, :start_over, :reload]
 
 fn saved_progress(tab: BrowserTab, written: Str) -> Progress {
   text = tab.stored(:local, "logbook") else return Progress {}
@@ -58,6 +58,7 @@ fn make_move(tab: BrowserTab, place: Place, move: Move) {
       if not pool.is_fixed { tab.type(css("#field-{at}"), pool.answer) }
     }
     :mistype => tab.type(css(if place == :gutter { "#field-1" } else { "#field-2" }), "moon")
+    :check => if tab.is_visible("Check") and tab.is_enabled("Check") { tab.click("Check") }
     :hint => if tab.is_visible("Hint") { tab.click("Hint") }
     :start_over => if not tab.is_disabled("Start over") { tab.click("Start over") }
     :reload => tab.reload()
@@ -80,6 +81,7 @@ test "in two tabs, a move changes only its own river, and only the sea finishes 
     for place in Place.all {
       (was, now) = (before[Int(place)], saved_progress(tab, place.written))
       if place != here or move is :visit(_) | :reload { expect now == was }
+      if move == :check { expect now.words == was.words and now.hints == was.hints }
       expect now.has_reached_sea == (was.has_reached_sea or (place == here and is_at_sea))
     }
   }

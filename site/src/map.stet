@@ -69,7 +69,7 @@ pub view RiverMap(attempt: Attempt, width: F64, height: F64) {
 // From this width up, the heading and the dock keep to their usual heights, so a map that's no
 // taller than it was asked to be is all in view. Not measuring it lets most tests do without
 // Chromium.
-const roomy_width = 1000.0
+const roomy_width = 1100.0
 
 // This leaves room for the ring around a pool.
 const clearance = 8.0
