@@ -1,5 +1,5 @@
 import random
-import test_tabs { BrowserTab, css, open_blank_tab, wait }
+import test_tabs { BoundingBox, BrowserTab, css, open_blank_tab, wait }
 
 with test_tabs
 
@@ -12,10 +12,12 @@ fn open_phone(address: Str, width: Int, height: Int) -> BrowserTab {
   tab
 }
 
-// The selected pool's tiles, sandbar and notes are all between the window's top and the dock.
+const selection = ".selected :is(.tiles, .sandbar, .mark, .notes p)"
+
+// The selected pool's tiles and signs are all between the window's top and the dock.
 fn shows_selection(tab: BrowserTab) -> Bool {
   dock = tab.bounding_box(css("footer"))
-  parts = tab.bounding_boxes(css(".selected .tiles, .selected .sandbar, .selected .notes p"))
+  parts = tab.bounding_boxes(css(selection))
   not parts.is_empty() and parts.all(part => part.y >= 0.0 and part.y + part.height <= dock.y)
 }
 
@@ -112,4 +114,74 @@ test "a map that fits the window doesn't move" {
     expect make_move(tab, move, 14)
     expect tab.bounding_box(css(".page")).y == 0.0 and map_top(tab) == top
   }
+}
+
+fn overlap(first: BoundingBox, second: BoundingBox) -> Bool {
+  min(first.x + first.width, second.x + second.width) - max(first.x, second.x) > 0.5
+    and min(first.y + first.height, second.y + second.height) - max(first.y, second.y) > 0.5
+}
+
+// Some of each are shown, and none of the first covers any of the second.
+fn are_apart(tab: BrowserTab, first: Str, second: Str) -> Bool {
+  (firsts, seconds) = (tab.bounding_boxes(css(first)), tab.bounding_boxes(css(second)))
+  not firsts.is_empty()
+    and not seconds.is_empty()
+    and not firsts.any(one => seconds.any(other => overlap(one, other)))
+}
+
+fn are_in_window(tab: BrowserTab, selector: Str, width: Int, height: Int) -> Bool {
+  boxes = tab.bounding_boxes(css(selector))
+  not boxes.is_empty()
+    and boxes.all(
+      box => 0.0 <= box.x <= F64(width) - box.width and 0.0 <= box.y <= F64(height) - box.height
+    )
+}
+
+test "on a phone, Check brings a dead end into view, and the whole dock fits" {
+  set_time_limit(120s)
+  (width, height) = each((360, 640), (844, 390))
+  tab = open_phone("/?river=14", width, height)
+  for (at, word, away) in [(5, "birthday", -2000.0), (3, "zoo", 2000.0)] {
+    tab.tap("Hint")
+    tab.type(css("#field-{at}"), word)
+    scroll(tab, away)
+    tab.tap("Check")
+    wait(1s)
+    expect tab.texts(css("#dead-ends s")) == [word.upper_ascii()]
+    expect tab.count(css("#pool-{at}.selected .mark")) == 1 and shows_selection(tab)
+    expect are_in_window(tab, "footer button, #dead-ends s", width, height)
+    expect not tab.overflows_horizontally(css("html"))
+
+    // The focus was on Check, which is now disabled.
+    tab.press("escape")
+    expect tab.value(css("#field-{at}")) == ""
+  }
+}
+
+test "a long list of dead ends keeps to one line, which has the newest" {
+  set_time_limit(120s)
+  tab = open_phone("/?river=14", 360, 640)
+  for word in ["birthday", "mountain", "umbrella", "sandwich"] {
+    tab.type("Junction 2", word)
+    tab.tap("Check")
+  }
+
+  line = tab.bounding_box(css("#dead-ends"))
+  words = tab.bounding_boxes(css("#dead-ends s"))
+  expect line.height < 20.0 and words.map(word => overlap(word, line)) == [true, true, false, false]
+  expect tab.texts(css("#dead-ends s"))[..2] == ["SANDWICH", "UMBRELLA"]
+}
+
+test "marks stay on the screen, and cover no letter or note" {
+  set_time_limit(120s)
+  (width, height) = each((320, 900), (1280, 800))
+  tab = open_phone("/?day=2027-01-10", width, height)
+  for (at, word) in [(0, "pile"), (2, "slope"), (3, "hi"), (5, "jumpy")] {
+    tab.type(css("#field-{at}"), word)
+  }
+
+  tab.tap("Check")
+  wait(1s)
+  expect tab.count(css(".mark")) == 4 and are_in_window(tab, ".mark", width, height)
+  expect are_apart(tab, ".mark", ".tile, .sandbar, .notes p")
 }
