@@ -39,6 +39,10 @@ body { margin: 0; background: var(--sky); }
 /* Toasts keep clear of the dock. */
 .toasts { --toasts-inset: auto 1rem 10rem auto; }
 
+@media (width < 640px) {
+  .toasts { --toasts-inset: auto 1rem 11.5rem auto; }
+}
+
 @media (prefers-reduced-motion: reduce) {
   *, ::after { animation: none !important; transition: none !important; }
 }

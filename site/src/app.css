@@ -40,6 +40,12 @@ nav button:hover { background: #fff; }
   h1 span { display: inline; }
 }
 
+/* On a phone held sideways the heading scrolls away as the river opens, but this has to be seen. */
+@media (height < 500px) {
+  header:has([role="alert"]) { padding-top: 2rem; }
+  [role="alert"] { position: fixed; inset: 0 0 auto; padding: 3px 10px; background: var(--sky); }
+}
+
 @media (prefers-color-scheme: dark) {
   header { color: #e3edf7; }
   h1 span { color: #7cc6ee; }

@@ -85,8 +85,8 @@ button.letter:disabled { opacity: 0.25; }
   button.letter { width: 36px; height: 42px; }
 }
 
-/* This keeps the buttons to one row. */
-@media (width < 420px) {
+/* This saves the dock a row on a phone, whichever way it's held. */
+@media (width < 800px) {
   .tools button:not(.icon) { padding-inline: 8px; }
   .tools button:not(.icon) :global(svg) { display: none; }
 }

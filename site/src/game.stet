@@ -105,11 +105,16 @@ pub fn remove_letter() {
 
 pub fn take_hint() {
   hint = hints.hint(@attempt, @selected) else return
-  if hint.notice(@attempt) is some(text) { toasts.show(text) }
+  notice = hint.notice(@attempt)
   select(hint.at)
   current = copy @river
   @saved.change(it => it.take_hint(current, hint))
   @move_count += 1
+  text = notice else return
+
+  // A phone has no room for a toast that keeps clear of the selected pool.
+  (width, height) = Window.size()
+  if (width < 640 or height < 500) and not @attempt.reaches_sea() { say(text) } else { toasts.show(text) }
 }
 
 pub fn check() {
@@ -118,17 +123,16 @@ pub fn check() {
   @checked = report.verdict
   if report.verdict.first_trouble() is some(at) {
     select(at)
+    @last_remark = none
     @move_count += 1
   } else if report.needs_rare_word {
-    say("Your words can reach the sea, but only with a rare word.", report.verdict.attempt)
+    say("Your words can reach the sea, but only with a rare word.")
   } else {
-    say("Your words can reach the sea.", report.verdict.attempt)
+    say("Your words can reach the sea.")
   }
 }
 
-fn say(text: Str, about: Attempt) {
-  @last_remark = Remark { text, attempt: about, at: @selected }
-}
+fn say(text: Str) { @last_remark = Remark { text, attempt: @attempt, at: @selected } }
 
 pub action start_over() {
   overlap if running

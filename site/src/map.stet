@@ -81,8 +81,16 @@ fn bring_into_view(at: Size) {
   highest = page.rect("#pool-{at} .sandbar") else page.rect("#pool-{at} .mark") else tiles
   lowest = page.rect("#pool-{at} .notes") else tiles
   hidden_by_dock = max(lowest.y + lowest.height + clearance - dock.y, 0.0)
-  distance = min(hidden_by_dock, highest.y - clearance)
+  distance = min(hidden_by_dock, highest.y - clearance - banner_height())
   if distance != 0.0 { window.scroll_by(0.0, distance) }
+}
+
+// In a short window, a bad link's message is pinned over the top of the map.
+fn banner_height() -> F64 {
+  match page.rect("header [role=alert]") {
+    some(message) if message.y == 0.0 => message.height
+    else => 0.0
+  }
 }
 
 // The bank is the same shape as the bed, drawn first and a little larger.

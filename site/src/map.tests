@@ -1,5 +1,8 @@
+import json
 import random
 import test_tabs { BoundingBox, BrowserTab, css, open_blank_tab, wait }
+import ./atlas
+import ./logbook { Logbook }
 
 with test_tabs
 
@@ -184,4 +187,43 @@ test "marks stay on the screen, and cover no letter or note" {
   wait(1s)
   expect tab.count(css(".mark")) == 4 and are_in_window(tab, ".mark", width, height)
   expect are_apart(tab, ".mark", ".tile, .sandbar, .notes p")
+}
+
+test "on a phone, a hint's notice is in view, and doesn't cover the selected pool" {
+  set_time_limit(120s)
+  (width, height) = each((844, 390), (568, 320), (360, 640))
+  tab = open_phone("/?river=14", width, height)
+  for (at, word) in [(5, "birthday"), (4, "jumped"), (3, "zoo")] {
+    tab.type(css("#field-{at}"), word)
+    tab.tap("Hint")
+    wait(1s)
+    notice = "The hint found no way to the sea with {word.upper_ascii()}."
+    expect tab.texts(css("#advice, .toast")) == [notice]
+    expect are_in_window(tab, "#advice", width, height) and shows_selection(tab)
+    tab.tap("Hint")
+    expect not tab.is_visible(notice)
+  }
+}
+
+test "on a phone held sideways, a bad link's message is in view, and so is the selected pool" {
+  set_time_limit(120s)
+  (width, height) = each((844, 390), (568, 320), (932, 430))
+  var log = Logbook()
+  for entry in atlas.entries[..13] {
+    for at, pool in entry.river.pools { log.enter(entry.river, at, pool.answer) }
+  }
+
+  tab = open_phone("/", width, height)
+  tab.store(:local, "logbook", json.encode(log))
+  tab.visit("/?map=nonsense")
+  for away in [0.0, 2000.0, -2000.0] {
+    if away != 0.0 {
+      scroll(tab, away)
+      tab.press("a")
+    }
+
+    wait(1s)
+    expect map_top(tab) < 0.0 and are_in_window(tab, "header [role=alert]", width, height)
+    expect shows_selection(tab) and are_apart(tab, "header [role=alert]", selection)
+  }
 }
