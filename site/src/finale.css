@@ -1,5 +1,5 @@
-.rainbow { opacity: 0.38; }
-.rainbow path { fill: none; stroke-width: 9; stroke-dasharray: 1 2; animation: arch 1.6s ease-out; }
+.rainbow { opacity: 0.6; }
+.rainbow path { fill: none; stroke-dasharray: 1 2; animation: arch 1.6s ease-out; }
 
 .surfacing { animation: surface 1.1s ease-out; }
 .body { fill: #4a6491; stroke: #2b3d5e; stroke-width: 1.6; stroke-linejoin: round; }

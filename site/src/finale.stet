@@ -5,14 +5,16 @@ const rainbow_colors: List<Literal> = [
   "#ef6f5e", "#f6a94a", "#f7dc5c", "#7cc576", "#5aa9e6", "#9a86d8",
 ]
 
-// It's drawn before the hills, which hide its ends.
+// It stands on the near hills, which hide its ends, and stays below the page's heading.
 pub view Rainbow(plan: Layout) {
-  rise = min(plan.horizon + 90.0, 260.0)
-  span = min(rise * 1.5, plan.width * 0.55)
+  foot = plan.horizon + 16.0
+  rise = min(foot - 6.0, 246.0)
+  span = min(rise * 2.2, plan.width * 0.55)
+  breadth = min(rise / 12.0, 9.0)
 
-  <g class="rainbow" transform="translate(0 {plan.horizon + 30.0})">
+  <g class="rainbow" transform="translate(0 {foot})" stroke-width={breadth}>
     for band, color in rainbow_colors key band {
-      (across, up) = (span - F64(band) * 9.0, rise - F64(band) * 9.0)
+      (across, up) = (span - F64(band) * breadth, rise - F64(band) * breadth)
       <path d="M{-across} 0 A{across} {up} 0 0 1 {across} 0" pathLength="1" stroke={color}/>
     }
   </g>

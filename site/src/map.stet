@@ -49,8 +49,9 @@ pub view RiverMap(attempt: Attempt, width: F64, height: F64) {
   >
     <svg aria-hidden="true">
       <svg x="50%">
-        if @has_arrived { <Rainbow plan={@plan}/> }
-        <Land river={@river} plan={@plan}/>
+        <Land river={@river} plan={@plan}>
+          if @has_arrived { <Rainbow plan={@plan}/> }
+        </Land>
         <Riverbed attempt={attempt} plan={@plan} part="bank" margin={7.0}/>
         <Beach plan={@plan}/>
         <Riverbed attempt={attempt} plan={@plan} part="bed" margin={0.0}/>

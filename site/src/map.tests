@@ -227,3 +227,18 @@ test "on a phone held sideways, a bad link's message is in view, and so is the s
     expect shows_selection(tab) and are_apart(tab, "header [role=alert]", selection)
   }
 }
+
+test "the rainbow is below the heading, and the house is off the sun" {
+  set_time_limit(120s)
+  number = each(3, 16)
+  tab = open_phone("/?river={number}", 1280, 800)
+  for at, pool in atlas.entries[number - 1].river.pools {
+    if not pool.is_fixed { tab.type(css("#field-{at}"), pool.answer) }
+  }
+
+  for (width, height) in [(1280, 800), (1920, 1080), (844, 390), (390, 844), (320, 568)] {
+    tab.resize(width, height)
+    wait(1s)
+    expect are_apart(tab, ".rainbow", "header") and are_apart(tab, ".source-gutter", ".sun")
+  }
+}

@@ -1,7 +1,8 @@
 // The landscape that the river runs through. None of it is part of the puzzle.
-import ./layout { Layout }
+import ./layout { Layout, Point, source_height, source_width }
 import ./river { River }
 import ./scatter { Ornament }
+import ./sources
 
 // Fills everything below a wavy line at height `y`, reaching well past both sides of the window.
 fn wavy_ground(plan: Layout, y: F64, length: F64, swell: F64, shift: F64 = 0.0) -> Text {
@@ -11,14 +12,30 @@ fn wavy_ground(plan: Layout, y: F64, length: F64, swell: F64, shift: F64 = 0.0) 
   "{first}{" t {length / 2.0} 0".repeat(waves * 4)} V {plan.height + 1.0} H {left} Z"
 }
 
-pub view Land(river: River, plan: Layout) {
+// How far the sun's glow spreads from its middle.
+const sun_reach = 35.0
+
+// The sun is on the right, unless the house would stand in front of it there.
+fn sun_at(river: River, plan: Layout) -> Point {
+  usual = Point { x: plan.width * 0.39, y: max(plan.horizon - 58.0, 30.0) }
+  house = sources.foot(plan, sources.springs(river, plan)[1])
+  is_behind_house = (usual.x - house.x).abs() < source_width / 2.0 * plan.scale + sun_reach
+    and usual.y + sun_reach > house.y - source_height * plan.scale
+  if is_behind_house { Point { ..usual, x: -usual.x } } else { usual }
+}
+
+// The children stand between the far hills and the near ones.
+pub view Land(river: River, plan: Layout, children: view()) {
   live ornaments = scatter.ornaments(river, plan)
   live depth = plan.shore - plan.horizon
+  live sun = sun_at(river, plan)
 
-  <circle class="sun" cx={plan.width * 0.39} cy={max(plan.horizon - 58.0, 30.0)} r="26"/>
-  <Cloud x={plan.width * -0.38} y={max(plan.horizon - 70.0, 30.0)} size={1.1}/>
-  <Cloud x={plan.width * 0.31} y={max(plan.horizon - 56.0, 40.0)} size={0.8}/>
+  // The clouds change sides along with the sun.
+  <circle class="sun" cx={@sun.x} cy={@sun.y} r="26"/>
+  <Cloud x={@sun.x * -0.97} y={max(plan.horizon - 70.0, 30.0)} size={1.1}/>
+  <Cloud x={@sun.x * 0.8} y={max(plan.horizon - 56.0, 40.0)} size={0.8}/>
   <path class="far-hills" d={wavy_ground(plan, plan.horizon - 16.0, 560.0, 50.0, shift: 170.0)}/>
+  children()
   <path class="hills" d={wavy_ground(plan, plan.horizon, 820.0, 26.0, shift: -205.0)}/>
   <path
     class="meadow"
