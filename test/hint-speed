@@ -1,9 +1,13 @@
 #!/usr/bin/env python3
-# A hint has to come within two seconds in Chromium. This times the built site on the largest rivers
-# that a link can hold, with nothing fixed and words that clash, so that the whole list is searched.
+# A hint or a check has to come within two seconds in Chromium. This times the built site on the
+# largest rivers that a link can hold, with nothing fixed and words that clash, so that the whole
+# list is searched.
 import base64, functools, http.server, json, os, shutil, subprocess, sys, tempfile, threading
 
 LIMIT_MS = 2000
+
+# Each button's label, and the saved count that shows when it has answered.
+BUTTONS = [("Hint", "hints"), ("Check", "checks")]
 
 CASES = [
     ("rearrangement-l(garment-e(teen-o(no tee) gram-a(am rag))"
@@ -14,22 +18,26 @@ CASES = [
      "zoo fix jumpy wax gym which chocolate ox by fez up of why quick communication"),
     ("minestrone-t(sentiment-a(sentient-l(sent inlet) am) or)",
      "quiz jumpy birthday ox chocolate by watermelon"),
+    ("unarmored-a(marauder-s(eardrum-r(rare drum) as) no)",
+     "will hoot snuggle to observer an gentleman"),
+    ("interference-e(reference-a(careen-s(ere cans) free-e(er fee)) tine-e(nee-r(er en) it))",
+     "age bare tissue so job feed offspring of go awe hi veal condensation"),
 ]
 
 # The best of three tries counts, since other tests may be keeping the machine busy.
 DRIVER = """<body><script type="module">
 const pause = ms => new Promise(done => setTimeout(done, ms));
-async function time(river, link, words) {
+async function time(label, counter, river, link, words) {
   const progress = {words, hints: 0, has_reached_sea: false};
   localStorage.logbook = JSON.stringify({rivers: {[river]: progress}});
   const frame = document.body.appendChild(document.createElement("iframe"));
   frame.src = "/?map=" + link;
   const buttons = () => [...frame.contentDocument.querySelectorAll("button")];
-  const hint = () => buttons().find(button => button.textContent.includes("Hint"));
-  while (!hint()) await pause(50);
+  const control = () => buttons().find(button => button.textContent.includes(label));
+  while (!control()) await pause(50);
   const start = performance.now();
-  hint().click();
-  while (JSON.parse(localStorage.logbook).rivers[river].hints == 0) await pause(5);
+  control().click();
+  while (!JSON.parse(localStorage.logbook).rivers[river][counter]) await pause(5);
   frame.remove();
   return performance.now() - start;
 }
@@ -52,7 +60,8 @@ class Handler(http.server.SimpleHTTPRequestHandler):
         self.send_response(200)
         self.send_header("Content-Type", "text/html")
         self.end_headers()
-        cases = [(river, link_to(river), words.split()) for river, words in CASES]
+        cases = [(*button, river, link_to(river), words.split())
+                 for button in BUTTONS for river, words in CASES]
         self.wfile.write((DRIVER % json.dumps(cases)).encode())
 
     def do_POST(self):
@@ -78,5 +87,5 @@ finished.wait(120)
 browser.terminate()
 browser.wait()
 shutil.rmtree(profile, ignore_errors=True)
-print("Hints took", [round(time) for time in times], "ms.")
-sys.exit(0 if len(times) == len(CASES) and max(times) < LIMIT_MS else 1)
+print("Hints and then checks took", [round(time) for time in times], "ms.")
+sys.exit(0 if len(times) == len(BUTTONS) * len(CASES) and max(times) < LIMIT_MS else 1)

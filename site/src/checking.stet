@@ -106,9 +106,9 @@ pub fn Verdict.shown(self, at: Size, listed: [DeadEnd]) -> Mark? {
     not can_win(@attempt.river, at, @attempt.words[at])
   }
 
+  if @marks[at] is none and not listed.has(DeadEnd { at, word: @attempt.words[at] }) { return none }
   if @attempt.reaches_sea() or not @attempt.holds_own_word(at) { return none }
-  if @marks[at] is some(mark) { return mark }
-  if listed.has(DeadEnd { at, word: @attempt.words[at] }) { :dead_end } else { none }
+  @marks[at] else Mark.dead_end
 }
 
 // Returns the earliest pool that has a dead end or a clash.

@@ -106,6 +106,18 @@ pub fn accepted_words() -> List<Text> {
   split_up(accepted.text).filter(word => is_word(word))
 }
 
+// This is quicker than filtering them all.
+pub fn words_of_size(size: Size) -> List<Text> {
+  claim every text: Text { result.has(text) == (is_word(text) and text.size == size) }
+
+  var found = List<Text>()
+  for word in accepted.text.words() {
+    if word.size == size and is_word(word) { found.push(word) }
+  }
+
+  found
+}
+
 pub spec fn is_familiar(text: Str) -> Bool {
   opaque
 

@@ -18,33 +18,66 @@ pub fn winning_words(river: River) -> List<List<Text>> {
     every word: Text { words.has(word) == can_win(river, at, word) }
   }
 
-  accepted = dictionary.accepted_words()
-  var choices = List.filled_by(river.pools.size, at => fitting_words(river, at, accepted))
-  for at in 0..choices.size { narrow(edit choices, river, at) }
-  for at in reverse 0..choices.size { narrow(edit choices, river, at) }
+  var choices = List.filled_by(river.pools.size, at => fitting_words(river, at))
+  for at in 0..choices.size { narrow_junction(edit choices, river, at) }
+  for at in reverse 0..choices.size { narrow_streams(edit choices, river, at) }
   choices
 }
 
-fn fitting_words(river: River, at: Size, accepted: [Text]) -> List<Text> {
+fn fitting_words(river: River, at: Size) -> List<Text> {
   pool = river.pools[at]
-  if pool.is_fixed { [pool.answer] } else { accepted.filter(word => word.size == pool.size()) }
+  if pool.is_fixed { [pool.answer] } else { dictionary.words_of_size(pool.size()) }
 }
 
-// Words for a junction and its two tributaries.
-data Sum { word: Text, left: Text, right: Text }
-
-// Leaves a junction and its tributaries just the words that add up with some of the others'.
-fn narrow(edit choices: List<List<Text>>, river: River, at: Size) {
+// Leaves a junction just the words that its tributaries' can make.
+fn narrow_junction(edit choices: List<List<Text>>, river: River, at: Size) {
   meeting = river.pools[at].meeting else return
   (lefts, rights) = (by_fingerprint(choices[meeting.left]), by_fingerprint(choices[meeting.right]))
-  var sums = List<Sum>()
-  for word in choices[at] {
-    add_sums(edit sums, word, meeting.sandbar, river.pools[meeting.left].size(), lefts, rights)
+  size = river.pools[meeting.left].size()
+  choices[at] = choices[at].filter(word => can_make(word, meeting.sandbar, size, lefts, rights))
+}
+
+fn can_make(word: Str, sandbar: Str, left_size: Size, lefts: Index, rights: Index) -> Bool {
+  letters = word.bytes + sandbar.bytes
+  total = fingerprint(letters)
+  for part in fingerprint.of_parts(letters, left_size) {
+    left_words = lefts.get(part) else continue
+    right_words = rights.get(total - part) else continue
+    for left in left_words {
+      for right in right_words {
+        if balance(word, left, right, sandbar).is_exact() { return true }
+      }
+    }
   }
 
-  choices[at] = distinct(sums.map(sum => copy sum.word))
-  choices[meeting.left] = distinct(sums.map(sum => copy sum.left))
-  choices[meeting.right] = distinct(sums.map(sum => copy sum.right))
+  false
+}
+
+// Leaves a junction's tributaries just the words that help to make one of its own.
+fn narrow_streams(edit choices: List<List<Text>>, river: River, at: Size) {
+  meeting = river.pools[at].meeting else return
+  (lefts, rights) = (by_fingerprint(choices[meeting.left]), by_fingerprint(choices[meeting.right]))
+  var used_lefts = Set<Text>(), used_rights = Set<Text>()
+  for word in choices[at] {
+    letters = word.bytes + meeting.sandbar.bytes
+    total = fingerprint(letters)
+    for part in fingerprint.of_parts(letters, river.pools[meeting.left].size()) {
+      left_words = lefts.get(part) else continue
+      right_words = rights.get(total - part) else continue
+      for left in left_words {
+        for right in right_words {
+          if used_lefts.has(left) and used_rights.has(right) { continue }
+          if balance(word, left, right, meeting.sandbar).is_exact() {
+            _ = used_lefts.add(left)
+            _ = used_rights.add(right)
+          }
+        }
+      }
+    }
+  }
+
+  choices[meeting.left] = choices[meeting.left].filter(word => used_lefts.has(word))
+  choices[meeting.right] = choices[meeting.right].filter(word => used_rights.has(word))
 }
 
 type Index = Map<Int, List<Text>>
@@ -53,36 +86,4 @@ fn by_fingerprint(words: [Text]) -> Index {
   var index = Index()
   for word in words { index.get_or_insert(fingerprint(word), []).push(word) }
   index
-}
-
-// Adds every way to make `word` from one of `lefts`, which have `left_size` letters, and one of
-// `rights`.
-fn add_sums(
-  edit sums: List<Sum>,
-  word: Str,
-  sandbar: Str,
-  left_size: Size,
-  lefts: Index,
-  rights: Index,
-) {
-  letters = word.bytes + sandbar.bytes
-  total = fingerprint(letters)
-  for part in fingerprint.of_parts(letters, left_size) {
-    left_words = lefts.get(part) else continue
-    right_words = rights.get(total - part) else continue
-    for left in left_words {
-      for right in right_words {
-        if balance(word, left, right, sandbar).is_exact() { sums.push(Sum { word, left, right }) }
-      }
-    }
-  }
-}
-
-fn distinct(words: [Text]) -> List<Text> {
-  var seen = Set<Text>(), found = List<Text>()
-  for word in words {
-    if seen.add(word) { found.push(word) }
-  }
-
-  found
 }
