@@ -1,11 +1,14 @@
 // Check: which of the player's words can reach the sea, and how long each answer stays true.
 import json { Json }
-import ./attempt { Attempt, flows }
-import ./dictionary
+import ./attempt { Attempt, count_kept, flows }
+import ./dictionary { is_familiar }
+import ./hints { is_brought_in }
 import ./merit { Judge }
 import ./prospects { can_win, winning_words }
-import ./river { River, is_solution }
-import ./search
+import ./river { River, answers_are_a_solution, is_solution }
+import ./search { all_fit, is_candidate }
+
+part proofs/checking
 
 pub table Mark | label: Str {
   dead_end     | "dead end"
@@ -40,7 +43,10 @@ spec fn keeps_course(words: [Text], attempt: Attempt, marks: [Mark?]) -> Bool {
 pub fn Verdict.new(take attempt: Attempt) -> Verdict {
   claim result.attempt == attempt and every mark in result.marks { mark is none }
 
-  Verdict { marks: List.filled(attempt.words.size, none), attempt }
+  marks: List<Mark?> = List.filled(attempt.words.size, none)
+  proof answers_are_a_solution(attempt.river)
+  prove stays_on_course(attempt.river.pools.map(pool => pool.answer), attempt, marks)
+  Verdict { attempt, marks }
 }
 
 // Returns the marks that still stand now that the player has got to `attempt`. A mark goes when its
@@ -59,15 +65,24 @@ pub fn Verdict.after(self, attempt: Attempt) -> Verdict {
   }
 
   if attempt.river != @attempt.river { return Verdict(attempt) }
-  var marks = copy @marks, has_left_course = false
-  for at, word in attempt.words {
-    if word == @attempt.words[at] { continue }
-    if marks[at] == Mark.on_course { has_left_course = true }
-    marks[at] = none
+  pools = List.filled_by(@marks.size, at => at)
+  has_left_course =
+    pools.any(at => @marks[at] == Mark.on_course and attempt.words[at] != @attempt.words[at])
+  prove has_left_course != keeps_course(attempt.words, @attempt, @marks)
+  marks = pools.map(at => {
+    is_gone =
+      attempt.words[at] != @attempt.words[at] or (has_left_course and @marks[at] == Mark.clash)
+    if is_gone { none } else { @marks[at] }
+  })
+
+  prove every words: List<Text> {
+    if stays_on_course(words, @attempt, @marks) { stays_on_course(words, attempt, marks) }
   }
 
-  if has_left_course {
-    marks = marks.map(mark => if mark == Mark.clash { none } else { mark })
+  prove every words: List<Text> {
+    if stays_on_course(words, attempt, marks) and not has_left_course {
+      stays_on_course(words, @attempt, @marks)
+    }
   }
 
   Verdict { attempt, marks }
@@ -101,7 +116,11 @@ pub fn Verdict.dead_ends(self) -> List<DeadEnd> {
 pub fn Verdict.shown(self, at: Size, listed: [DeadEnd]) -> Mark? {
   require at < @marks.size
   claim if flows(@attempt, @marks.size - 1) or not @attempt.holds_own_word(at) { result is none }
-  claim result is none or result == @marks[at] or (result == Mark.dead_end and @marks[at] is none)
+  claim if not flows(@attempt, @marks.size - 1) and @attempt.holds_own_word(at) {
+    is_listed = listed.has(DeadEnd { at, word: @attempt.words[at] })
+    result == if @marks[at] is none and is_listed { some(Mark.dead_end) } else { @marks[at] }
+  }
+
   claim if result == Mark.dead_end and are_dead(listed, @attempt.river) {
     not can_win(@attempt.river, at, @attempt.words[at])
   }
@@ -119,23 +138,88 @@ pub fn Verdict.first_trouble(self) -> Size? {
 // `needs_rare_word` is about the words that are on course.
 pub data Report { verdict: Verdict, needs_rare_word: Bool }
 
-pub fn check(attempt: Attempt) -> Report {
-  winning = winning_words(attempt.river)
-  familiar = dictionary.familiar_words()
-  judge = Judge(attempt, 0, familiar)
-  everyday = best_among(
-    judge,
-    List.filled_by(winning.size, at => winning[at].filter(word => judge.is_everyday(at, word))),
-  )
-  widest = best_among(judge, winning)
-  needs_rare_word = widest.merit.kept > everyday.merit.kept
-  goal = if needs_rare_word { widest.words } else { everyday.words }
-  marks = List.filled_by(goal.size, at => mark_for(attempt, at, goal[at], winning[at]))
-  Report { verdict: Verdict { attempt, marks }, needs_rare_word }
+// A solution with no rare word. No offensive word is familiar, so those count as rare.
+pub spec fn is_everyday(words: [Text], attempt: Attempt) -> Bool {
+  is_solution(attempt.river, words)
+    and every at, word in words { is_familiar(word) or not is_brought_in(word, attempt, at) }
 }
 
-fn best_among(judge: Judge, choices: [List<Text>]) -> search.Way {
-  search.best_solution(judge, choices) else panic("a river's own answers are a solution")
+pub fn check(attempt: Attempt) -> Report {
+  spec marks = result.verdict.marks
+  claim result.verdict.attempt == attempt
+  claim every at, mark in marks { (mark is not none) == attempt.holds_own_word(at) }
+
+  // No solution has more of the player's words than one that's on course. That one needs a rare
+  // word only if it has more of them than any that doesn't.
+  claim any goal: List<Text> {
+    stays_on_course(goal, attempt, marks)
+      and is_best(goal, attempt, result.needs_rare_word)
+      and every at, mark in marks {
+        mark is none or mark == Mark.on_course or goal[at] != attempt.words[at]
+      }
+  }
+
+  winning = winning_words(attempt.river)
+  judge = Judge(attempt, 0, dictionary.familiar_words())
+  (goal, needs_rare_word) = best_course(judge, winning)
+  found = List.filled_by(goal.size, at => mark_for(attempt, at, goal[at], winning[at]))
+  prove stays_on_course(goal, attempt, found)
+  prove every words: List<Text> {
+    if stays_on_course(words, attempt, found) {
+      every at, mark in found { mark != Mark.clash or words[at] != attempt.words[at] }
+    }
+  } by {
+    keeping_more_counts(goal, words, attempt, goal.size)
+  }
+
+  Report { verdict: Verdict { attempt, marks: found }, needs_rare_word }
+}
+
+spec fn is_best(goal: [Text], attempt: Attempt, is_rare: Bool) -> Bool {
+  is_solution(attempt.river, goal)
+    and every words: List<Text> {
+      if is_solution(attempt.river, words) {
+        count_kept(words, attempt) <= count_kept(goal, attempt)
+      }
+    }
+    and if is_rare {
+      every words: List<Text> {
+        if is_everyday(words, attempt) { count_kept(words, attempt) < count_kept(goal, attempt) }
+      }
+    } else {
+      is_everyday(goal, attempt)
+    }
+}
+
+// Returns the solution that the words on course are in, and whether it needs a rare word.
+fn best_course(judge: Judge, winning: [List<Text>]) -> (List<Text>, Bool) {
+  spec attempt = judge.attempt
+  proved require all_fit(attempt.river, winning)
+  proved require every words: List<Text> {
+    if is_solution(attempt.river, words) { is_candidate(words, attempt, winning) }
+  }
+
+  proved require every at in 0..winning.size {
+    every word: Text {
+      judge.is_everyday(at, word) == (is_familiar(word) or not is_brought_in(word, attempt, at))
+    }
+  }
+
+  claim is_best(result.0, attempt, result.1)
+
+  usual =
+    List.filled_by(winning.size, at => winning[at].filter(word => judge.is_everyday(at, word)))
+  prove every words: List<Text> {
+    is_everyday(words, attempt) == is_candidate(words, attempt, usual)
+  }
+
+  everyday = search.best_solution(judge, usual) else panic("a river's own answers aren't rare")
+  widest = search.best_solution(judge, winning) else panic("a river's own answers are a solution")
+  if widest.merit.kept > everyday.merit.kept {
+    (widest.words, true)
+  } else {
+    (everyday.words, false)
+  }
 }
 
 fn mark_for(attempt: Attempt, at: Size, goal: Str, winning: [Text]) -> Mark? {

@@ -1,6 +1,6 @@
 import random
 import ./helpers { attempt_of, river_of }
-import ./ranking { count_kept, count_rare, keep_best, more_rivers, muddle }
+import ./ranking { count_rare, keep_best, more_rivers, muddle }
 import ./solutions { all_solutions, sample_rivers }
 
 const meadow = "MEADOW(dam owe)"
@@ -39,7 +39,7 @@ test "a mark goes with its word, a clash goes with a word on course, and neither
 fn fair_marks(attempt: Attempt, solutions: [List<Text>]) -> (List<Mark?>, Bool) {
   familiar = Set.of(dictionary.familiar_words())
   var best: List<List<Text>> = solutions
-  keep_best(edit best, words => count_kept(words, attempt))
+  keep_best(edit best, words => ranking.count_kept(words, attempt))
   keep_best(edit best, words => Int(count_rare(words, attempt, familiar) == 0))
   for at, entered in attempt.words { keep_best(edit best, words => Int(words[at] == entered)) }
   var marks = List<Mark?>()

@@ -10,8 +10,9 @@ import ./logbook { Progress }
 
 pub view Dock() {
   live is_finished = game.attempt.reaches_sea()
-  live is_untouched =
-    game.attempt == Attempt(game.river) and game.progress.checks == 0 and game.progress.dead_ends.is_empty()
+  live is_untouched = game.attempt == Attempt(game.river)
+    and game.progress.checks == 0
+    and game.progress.dead_ends.is_empty()
 
   // The advice may take a search of the word list, so it isn't worked out again for each letter.
   live settled = without_start(game.attempt, game.selected)

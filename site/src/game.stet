@@ -114,7 +114,11 @@ pub fn take_hint() {
 
   // A phone has no room for a toast that keeps clear of the selected pool.
   (width, height) = Window.size()
-  if (width < 640 or height < 500) and not @attempt.reaches_sea() { say(text) } else { toasts.show(text) }
+  if (width < 640 or height < 500) and not @attempt.reaches_sea() {
+    say(text)
+  } else {
+    toasts.show(text)
+  }
 }
 
 pub fn check() {
@@ -132,7 +136,9 @@ pub fn check() {
   }
 }
 
-fn say(text: Str) { @last_remark = Remark { text, attempt: @attempt, at: @selected } }
+fn say(text: Str) {
+  @last_remark = Remark { text, attempt: @attempt, at: @selected }
+}
 
 pub action start_over() {
   overlap if running

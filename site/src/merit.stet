@@ -43,6 +43,12 @@ pub type Judge {
 
 pub fn Judge.new(attempt: Attempt, selected: Size, familiar: [Text]) -> Judge {
   claim result.attempt == attempt
+  claim every at, entered in attempt.words {
+    every word: Text {
+      result.is_everyday(at, word)
+        == (word == entered or word == attempt.river.pools[at].answer or familiar.has(word))
+    }
+  }
 
   count = attempt.words.size
   var letter_worth = List.filled(count, 0), worth = 1

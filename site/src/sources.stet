@@ -35,7 +35,10 @@ pub fn foot(plan: Layout, at: Size) -> Point {
 pub view Sources(attempt: Attempt, plan: Layout) {
   for rank, at in springs(attempt.river, plan) key at {
     source = source_for(attempt.river, rank)
-    <g class="source source-{source.name}" transform="translate({foot(plan, at).text()}) scale({plan.scale})">
+    <g
+      class="source source-{source.name}"
+      transform="translate({foot(plan, at).text()}) scale({plan.scale})"
+    >
       if attempt.is_wet(at) {
         <path class="trickle" d="M0 {-source.spout} V4"/>
         <path class="sparkle" d="M0 {-source.spout} V2"/>

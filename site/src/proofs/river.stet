@@ -69,3 +69,7 @@ pub proof fn only_a_junction_is_fed(river: River, target: Int) {
     every at in 0..river.pools.size { at == target or not drains_into(river, at, target) }
   }
 }
+
+pub proof fn answers_are_a_solution(river: River) {
+  claim is_solution(river, river.pools.map(pool => pool.answer))
+}
