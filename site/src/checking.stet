@@ -45,7 +45,6 @@ pub fn Verdict.new(take attempt: Attempt) -> Verdict {
 
   marks: List<Mark?> = List.filled(attempt.words.size, none)
   proof answers_are_a_solution(attempt.river)
-  prove stays_on_course(attempt.river.pools.map(pool => pool.answer), attempt, marks)
   Verdict { attempt, marks }
 }
 
@@ -163,7 +162,6 @@ pub fn check(attempt: Attempt) -> Report {
   judge = Judge(attempt, 0, dictionary.familiar_words())
   (goal, needs_rare_word) = best_course(judge, winning)
   found = List.filled_by(goal.size, at => mark_for(attempt, at, goal[at], winning[at]))
-  prove stays_on_course(goal, attempt, found)
   prove every words: List<Text> {
     if stays_on_course(words, attempt, found) {
       every at, mark in found { mark != Mark.clash or words[at] != attempt.words[at] }

@@ -23,15 +23,14 @@ pub fn winning_words(river: River) -> List<List<Text>> {
 
   var choices = List.filled_by(river.pools.size, at => fitting_words(river, at))
   for at in 0..river.pools.size {
-    invariant keep_solutions(river, choices)
+    // Going down, every word that's left can be made from upstream.
     invariant every earlier in 0..at { are_made(river, choices, earlier) }
 
     narrow_junction(edit choices, river, at)
   }
 
   for at in reverse 0..river.pools.size {
-    invariant keep_solutions(river, choices)
-    invariant every other in 0..river.pools.size { are_made(river, choices, other) }
+    // Coming back up, every word that's left is also of use downstream.
     invariant every later in at + 1..river.pools.size { are_used(river, choices, later) }
 
     spec before = choices
@@ -203,7 +202,6 @@ fn note_pairs(edit used: Used, word: Str, sandbar: Str, lefts: [Text], rights: [
   }
 
   for i, left in lefts {
-    invariant grows_by_pairs(old used, used, word, sandbar, lefts, rights)
     invariant every earlier in lefts[..i] {
       every other in rights {
         not adds_up(word, earlier, other, sandbar) or used.has(earlier, other)

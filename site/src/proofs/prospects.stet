@@ -97,7 +97,6 @@ proof fn what_is_left_wins(river: River, choices: [List<Text>], at: Int, word: T
   claim can_win(river, at, word)
   decreases choices.size - at
 
-  flows_into_one(river, at)
   below = river.pools.find_where(pool => pool.is_fed_by(at)) else {
     answers = river.pools.map(pool => pool.answer)
     answers_are_a_solution(river)
@@ -107,7 +106,6 @@ proof fn what_is_left_wins(river: River, choices: [List<Text>], at: Int, word: T
   }
 
   meeting = river.pools[below].meeting else return
-  prove are_used(river, choices, below)
   prove every made in choices[below] {
     every left in choices[meeting.left] {
       every right in choices[meeting.right] {
@@ -148,7 +146,6 @@ proof fn sum_wins(
     }
   } by {
     mended = words.with_item_at(meeting.left, left).with_item_at(meeting.right, right)
-    mends_junction(river, choices, words, mended, at, meeting, left, right)
     mends_upstream(river, choices, mended, at, meeting.left)
     mends_upstream(river, choices, mended, at, meeting.right)
   }
@@ -180,8 +177,6 @@ proof fn mends_junction(
 
   flows_into_one(river, meeting.left)
   flows_into_one(river, meeting.right)
-  prove is_among(mended, choices)
-  prove fits(river, at, words[at]) and suits(river, mended, at)
 }
 
 // Picks new tributaries for each junction before `start`, which leaves the word in `kept` alone.
@@ -193,13 +188,9 @@ proof fn mends_upstream(river: River, choices: [List<Text>], words: [Text], star
   claim can_win(river, kept, words[kept])
   decreases start
 
-  if start == 0 {
-    prove is_solution(river, words)
-    return
-  }
+  if start == 0 { return }
 
   at = start - 1
-  prove choices[at].has(words[at]) and fits(river, at, words[at]) and are_made(river, choices, at)
   meeting = river.pools[at].meeting else {
     mends_upstream(river, choices, words, at, kept)
     return
@@ -257,7 +248,6 @@ proof fn sums_are_among_parts(
     }
   } by {
     weights_add_up(word, left, right, sandbar)
-    prove left.size == lefts.size and is_within(left.bytes, word.bytes + sandbar.bytes)
   }
 }
 
