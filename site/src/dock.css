@@ -17,6 +17,12 @@ footer {
 #advice { margin: 0; font-size: 1.06rem; text-wrap: balance; }
 #advice strong { font: 700 1.3rem / 1.2 var(--font-heading); }
 
+#other-words { margin: -6px 0 -1px; font-size: 0.85rem; line-height: 17px; text-wrap: balance; }
+#other-words:empty { position: absolute; }
+
+/* One line of other words fits in the dock's usual height, so a page that fitted still does. */
+footer:has(#score) { padding-block: 6px 9px; }
+
 .controls, .tray, .tools { display: flex; flex-wrap: wrap; justify-content: center; align-items: center; }
 .controls { gap: 8px 18px; }
 .tray { gap: 5px; }
@@ -79,6 +85,7 @@ button.letter:disabled { opacity: 0.25; }
 @media (width < 640px) {
   footer { min-height: 158px; }
   #advice { font-size: 0.95rem; }
+  #advice strong { font-size: 1.1rem; }
   .tray, #score { flex-basis: 100%; }
   .tray { gap: 4px; }
   .controls { column-gap: 6px; }

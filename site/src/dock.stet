@@ -27,6 +27,10 @@ pub view Dock() {
         {game.remark else @sentence}
       }
     </p>
+    // This is there even while it's empty, or a screen reader would miss its first sentence.
+    <p id="other-words" role="status">
+      if game.other_words is some(text) { {text} }
+    </p>
     <div class="controls">
       if @is_finished { <Ending/> } else { <Tray attempt={game.attempt} at={game.selected}/> }
       <div class="tools">

@@ -3,6 +3,7 @@ import router
 import storage
 import widgets/toasts
 import ./advice
+import ./alternatives { Alternatives }
 import ./attempt { Attempt }
 import ./checking { Verdict }
 import ./hints
@@ -45,6 +46,15 @@ pub live marks = List.filled_by(@attempt.words.size, at => @verdict.shown(at, @p
 pub live can_check = List
   .filled_by(@marks.size, at => at)
   .any(at => @attempt.holds_own_word(at) and @marks[at] is none)
+
+// This takes a search, so it's read only once the water reaches the sea, and kept for the river.
+live alternatives = Alternatives(@river)
+
+pub live other_words: Text? = if @attempt.reaches_sea() {
+  @alternatives.sentence(@attempt, @selected)
+} else {
+  none
+}
 
 // Something for the dock to say in place of its advice, until the letters or the selection change.
 data Remark { text: Text, attempt: Attempt, at: Size }

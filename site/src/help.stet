@@ -41,6 +41,7 @@ pub view Help(on.close) {
         <span>"A " <strong>"dead end"</strong> " never can, so its pool remembers it."</span>
       </li>
     </ul>
+    <p>"Once the water reaches the sea, pick any of your words to see what else could go there."</p>
     <p class="wide-only">
       "Type into the ringed pool. "
       <kbd>"Enter"</kbd>

@@ -8,6 +8,8 @@ pub fn words_shown(tab: BrowserTab) -> List<Text> {
 
 pub fn advice_shown(tab: BrowserTab) -> Text { tab.texts(css("#advice")).join("") }
 
+pub fn other_words_shown(tab: BrowserTab) -> Text { tab.texts(css("#other-words")).join("") }
+
 // Returns each pool's mark as a screen reader has it, upstream first, with a dash for none.
 pub fn marks_shown(tab: BrowserTab) -> Text {
   List
