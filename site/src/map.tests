@@ -3,6 +3,7 @@ import random
 import test_tabs { BoundingBox, BrowserTab, css, open_blank_tab, wait }
 import ./atlas
 import ./logbook { Logbook }
+import ./reading { other_words_shown }
 
 with test_tabs
 
@@ -241,4 +242,58 @@ test "the rainbow is below the heading, and the house is off the sun" {
     wait(1s)
     expect are_apart(tab, ".rainbow", "header") and are_apart(tab, ".source-gutter", ".sun")
   }
+}
+
+// The pool's tiles are between the window's top and the dock. In a finished river it may have no
+// ring.
+fn shows_pool(tab: BrowserTab, at: Int) -> Bool {
+  tiles = tab.bounding_box(css("#pool-{at} .tiles"))
+  tiles.y >= 0.0 and tiles.y + tiles.height <= tab.bounding_box(css("footer")).y
+}
+
+// Leaves river 15 with just its last pool to fill.
+fn open_cats_paw(width: Int, height: Int) -> BrowserTab {
+  tab = open_phone("/?river=15", width, height)
+  for (pool, word) in [("Spring 3", "one"), ("Junction 1", "ocean")] { tab.type(pool, word) }
+  tab
+}
+
+test "on a phone, the other words and the buttons are in view, below the pool that was just filled" {
+  set_time_limit(120s)
+  (width, height) = each((360, 640), (844, 390))
+  tab = open_cats_paw(width, height)
+  tab.type("Junction 2", "coastlin")
+  scroll(tab, -2000.0)
+  tab.tap(css(".letter:enabled"))
+  wait(1s)
+  expect other_words_shown(tab)
+    == "Instead of COASTLINE: SPECIALTY, ATHLETICS, CONTRAILS, PARTICLES, SECTIONAL, SIMULCAST and 1 more."
+  expect are_in_window(tab, "#other-words, footer button", width, height) and shows_pool(tab, 4)
+  expect are_apart(tab, "#other-words", "#advice, #score, footer button")
+  expect not tab.overflows_horizontally(css("html"))
+  tab.tap("Spring 1")
+  expect other_words_shown(tab) == "Pick one of your own words to see what else could go there."
+  tab.tap("Next river")
+  expect other_words_shown(tab) == ""
+}
+
+test "the arrow keys don't leave a pool under the other words" {
+  set_time_limit(120s)
+  (width, height) = each((360, 640), (320, 568), (844, 390))
+  tab = open_cats_paw(width, height)
+  tab.type("Junction 2", "coastline")
+  wait(1s)
+  for at in 0..5 {
+    scroll(tab, -2000.0)
+    tab.press("right")
+    wait(1s)
+    expect shows_pool(tab, at)
+  }
+}
+
+test "the other words don't make a page scroll that fitted a large window" {
+  set_time_limit(120s)
+  tab = open_cats_paw(1280, 800)
+  tab.type("Junction 2", "coastline")
+  expect other_words_shown(tab) != "" and tab.bounding_box(css(".page")).height == 800.0
 }
