@@ -1,14 +1,16 @@
-/* On a short window the map scrolls, and this stays in view. */
+/* On a short window the map scrolls, and this stays in view. It grows upward, so that its last row
+   of buttons keeps still. */
 footer {
   position: sticky;
   bottom: 0;
   flex: 1 0 auto;
   display: flex;
   flex-direction: column;
+  justify-content: end;
   align-items: center;
   gap: 8px;
   min-height: 112px;
-  padding: 8px 10px 14px;
+  padding: 8px 10px 23px;
   background: var(--sea);
   color: #fff;
   text-align: center;
@@ -23,10 +25,29 @@ footer {
 /* One line of other words fits in the dock's usual height, so a page that fitted still does. */
 footer:has(#score) { padding-block: 6px 9px; }
 
+/* That lowers the buttons by 14px. If Next river wraps to the row above, it stays above Hint's place. */
+.controls:has(#score) { row-gap: 14px; }
+
 .controls, .tray, .tools { display: flex; flex-wrap: wrap; justify-content: center; align-items: center; }
-.controls { gap: 8px 18px; }
 .tray { gap: 5px; }
 .tools { gap: 6px; }
+
+/* Check, Hint and Start over keep to the end of this, whatever comes before them. It's measured in
+   vw from the left, so that a scroll bar doesn't move them either. */
+.controls {
+  --width: min(100vw - 36px, 70rem);
+  align-self: start;
+  justify-content: end;
+  gap: 8px 18px;
+  width: var(--width);
+  margin-left: calc((100vw - var(--width)) / 2 - 10px);
+}
+
+/* Those buttons and this blank share what's spare, which puts the tray in the middle if it can be. */
+.controls::before { content: ""; flex: 1; margin-right: -18px; }
+.anchored { flex: 1; flex-wrap: nowrap; justify-content: end; align-self: end; }
+.vacant button { visibility: hidden; }
+.vacant:focus-visible { outline: none; }
 
 button {
   height: 42px;
@@ -40,14 +61,16 @@ button.icon { width: 42px; }
 button:hover:enabled { background: #ffffff33; }
 :focus-visible { outline: 3px solid #fff; outline-offset: 2px; }
 
-/* Those that don't fit wrap out of sight. The line takes up what the dock has to spare below. */
+/* Those that don't fit wrap out of sight. The line lies in the dock's padding, and moves nothing. */
 #dead-ends {
+  position: absolute;
+  inset: auto 10px 2px;
   display: flex;
   flex-wrap: wrap;
   justify-content: center;
   column-gap: 0.7em;
   height: 18px;
-  margin: -3px 0 -10px;
+  margin: 0;
   overflow: clip;
   font-size: 0.85rem;
   line-height: 18px;
@@ -88,7 +111,10 @@ button.letter:disabled { opacity: 0.25; }
   #advice strong { font-size: 1.1rem; }
   .tray, #score { flex-basis: 100%; }
   .tray { gap: 4px; }
-  .controls { column-gap: 6px; }
+  #score { margin-bottom: -6px; }
+  .controls { column-gap: 6px; width: 100%; margin: 0; }
+  .controls::before { content: none; }
+  .anchored { flex: none; margin-right: max(0px, 100% - 50vw - 9rem); }
   button.letter { width: 36px; height: 42px; }
 }
 

@@ -33,13 +33,19 @@ pub view Dock() {
     </p>
     <div class="controls">
       if @is_finished { <Ending/> } else { <Tray attempt={game.attempt} at={game.selected}/> }
-      <div class="tools">
+      <div class="tools anchored">
         if not @is_finished {
           <button disabled={not game.can_check} on.click={game.check()}>
             <Icon name={icons.search_check}/>"Check"
           </button>
-          <button on.click={game.take_hint()}><Icon name={icons.lightbulb}/>"Hint"</button>
         }
+        // Hint's place stays empty at the end, so that one press too many does nothing. Unless it
+        // could take the focus, a phone would give a tap there to the nearest button.
+        <div tabindex="-1" class.vacant={@is_finished}>
+          <button disabled={@is_finished} on.click={game.take_hint()}>
+            <Icon name={icons.lightbulb}/>"Hint"
+          </button>
+        </div>
         <button disabled={@is_untouched} on.click={game.start_over()}>
           <Icon name={icons.rotate_ccw}/>"Start over"
         </button>

@@ -1,6 +1,6 @@
 // Pressing one spot of the dock again and again, as a player does who wants several hints.
 import random
-import test_tabs { BrowserTab, css, open_tab, wait }
+import test_tabs { BoundingBox, BrowserTab, css, open_tab, wait }
 import ./atlas
 import ./measuring { open_phone, overlap }
 import ./reading { words_shown }
@@ -43,7 +43,7 @@ test "three clicks on Hint keep the two words that are there" {
 
 // The dock has a layout for each of these widths, and its rows wrap differently in each.
 const windows: List<(Int, Int)> = [
-  (320, 568), (390, 844), (568, 320), (667, 375), (844, 390), (1280, 800),
+  (280, 653), (320, 568), (390, 844), (568, 320), (667, 375), (844, 390), (1280, 800),
 ]
 
 test "Hint keeps its place until the river is finished, and then no button takes it" {
@@ -57,11 +57,14 @@ test "Hint keeps its place until the river is finished, and then no button takes
     if not pool.is_fixed { tab.type(css("#field-{at}"), "zoo") }
   }
 
-  tab.tap("Spring 1")
+  tab.focus("Spring 1")
   place = tab.bounding_box("Hint")
   for _ in 0..30 {
     if not tab.is_visible("Hint") { break }
-    expect tab.bounding_box("Hint") == place
+
+    // The page scrolls by whole pixels, so at its end the dock may be off by part of one.
+    now = tab.bounding_box("Hint")
+    expect BoundingBox { ..now, y: place.y } == place and (now.y - place.y).abs() < 1.0
     tab.tap("Hint")
   }
 
