@@ -291,6 +291,21 @@ test "Shuffle doesn't spell out a crude word" {
   }
 }
 
+test "the tray doesn't spell a removed slur, on opening or in 500 shuffles" {
+  set_time_limit(180s)
+  (address, pool, letters, slur) = each(
+    ("/?day=2027-09-25", "Spring 4", "ABO", "ABO"),
+    ("/?map=Z2luZ2VyLWUoUklHIEdFTkUp", "Junction 1", "EGGINR", "NIGGER"),
+  )
+
+  tab = open_tab(address)
+  tab.click(pool)
+  for shuffles in 0..=500 {
+    if shuffles > 0 { tab.click("Shuffle") }
+    expect tray(tab) != slur and tray(tab).bytes.sorted() == letters.bytes
+  }
+}
+
 test "the tray keeps its letters, and never spells an offensive word, shuffled or not" {
   set_time_limit(120s)
   offensive = dictionary.offensive_words()

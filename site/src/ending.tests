@@ -113,6 +113,16 @@ test "the page lists no crude word, though the player may finish with one" {
   expect other_words_shown(tab) == "Instead of RAPIST: TAPIRS."
 }
 
+test "SCROTA isn't among the other words, though the words that lead to it are" {
+  tab = open_tab("/?day=2028-05-17")
+  fill(tab, [
+    ("Spring 1", "sat"), ("Junction 1", "stain"), ("Spring 4", "arc"), ("Junction 2", "carrot"),
+  ])
+  expect other_words_shown(tab) == "Instead of CARROT: ACTORS, CASTOR, COSTAR, TAROTS."
+  tab.click("Spring 1")
+  expect other_words_shown(tab) == "Instead of SAT: ARC, ART, CAR, RAT, TAR."
+}
+
 test "a screen reader is already listening where the sentence comes" {
   tab = open_tab("/?river=4")
   expect tab.attribute(css("#other-words"), "role") == "status" and other_words_shown(tab) == ""
