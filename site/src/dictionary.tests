@@ -49,11 +49,26 @@ const slurs = """
   sodomite spaz spic squaw wetback whitey wog wop yid
   """
 
-test "no slur is accepted, and nor is its plural" {
-  forms = slurs.words().list().flat_map(slur => [Text(slur), "{slur}s", "{slur}es"])
+// Each slur, and all that could be taken for its plural.
+pub fn slur_forms() -> List<Text> {
+  slurs.words().list().flat_map(slur => [Text(slur), "{slur}s", "{slur}es"])
+    + ["niggaz", "pikies", "spazzes", "whities"]
+}
 
+test "no slur is accepted, and nor is its plural" {
   // These two only look like plurals.
-  expect forms.filter(form => is_word(form)) == ["japes", "spices"]
+  expect slur_forms().filter(form => is_word(form)) == ["japes", "spices"]
+}
+
+test "every slur is offensive, and so is its plural" {
+  listed = offensive_words()
+  expect slur_forms().filter(form => not listed.has(form)) == ["japes", "spices"]
+}
+
+test "the words that the owner has ruled offensive can still be typed" {
+  for word in ["crippled", "penile", "poncy", "scrota", "vaginal"] {
+    expect offensive_words().has(word) and is_word(word)
+  }
 }
 
 test "a word that has a harmless sense too is accepted, and so is a crude one" {

@@ -316,3 +316,13 @@ test "the tray keeps its letters, and never spells an offensive word, shuffled o
     }
   }
 }
+
+test "whatever order its letters come in, the tray spells no removed slur, nor its plural" {
+  set_time_limit(120s)
+  slurs = dictionary.slur_forms().filter(form => not dictionary.is_word(form))
+  for slur in slurs {
+    for shuffles in 0..20 {
+      expect not slurs.has(shuffled(slur.bytes, shuffles).utf8_lossy())
+    }
+  }
+}
