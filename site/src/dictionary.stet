@@ -12,8 +12,8 @@ const accepted_text: Str = embed "words/accepted.txt"
 const familiar = Selection(familiar_text)
 const familiar_text: Str = embed "words/familiar.txt"
 
-// Crude words and slurs, which the page never picks. Most are accepted if a player types them. The
-// others are short enough for a shuffle to spell by chance.
+// Crude words and slurs, which the page never picks. Many are accepted if a player types them. The
+// others are here so that the tray doesn't spell them by chance.
 const offensive = WordList(offensive_text)
 const offensive_text: Str = embed "words/offensive.txt"
 
