@@ -1,7 +1,8 @@
 // What the words around a pool say about it: which letters it can hold, and what to do next.
+import random
 import ./attempt { Attempt, is_kept }
 import ./checking { Mark }
-import ./dictionary { has_word_within, is_word }
+import ./dictionary { has_word_within, is_offensive, is_word }
 import ./letters { can_spell, is_alphabetical, is_within, sizes_follow_counts, without }
 import ./river { drains_into, is_solution, streams_are_apart }
 
@@ -114,6 +115,21 @@ fn wanted_from(attempt: Attempt, at: Size) -> Offer {
   // Streams that bring nothing for their sandbar use up a letter too many.
   if wanted.size < attempt.river.pools[at].size() { return :blocked }
   :letters(wanted.sorted())
+}
+
+// The order of the tray after this many presses of Shuffle. Letters that happen to spell an
+// offensive word are shuffled again.
+pub fn shuffled(letters: [u8], shuffles: Int) -> List<u8> {
+  claim is_permutation(result, letters)
+  claim every word: Text {
+    if word.bytes == result { not is_offensive(word) }
+  }
+
+  var order: List<u8> = letters, rng = random.new(shuffles)
+  if shuffles > 0 { rng.shuffle(edit order) }
+  offensive = dictionary.offensive_words()
+  while offensive.any(word => word.bytes == order) { rng.shuffle(edit order) }
+  order
 }
 
 // Returns a sentence or two about the pool that the player has picked.

@@ -1,9 +1,7 @@
 // The bar in the sea, which has advice and letters for the selected pool.
 import icons { Icon }
-import random
 import ./advice
 import ./attempt { Attempt }
-import ./dictionary
 import ./game
 import ./letters { capitals }
 import ./logbook { Progress }
@@ -93,7 +91,7 @@ view DeadEnds(at: Size) {
 view Tray(attempt: Attempt, at: Size) {
   var shuffles = 0
   live offered = match advice.offer(attempt, at) {
-    :letters(found) if not attempt.river.pools[at].is_fixed => shuffled(found, @shuffles)
+    :letters(found) if not attempt.river.pools[at].is_fixed => advice.shuffled(found, @shuffles)
     else => []
   }
 
@@ -124,15 +122,6 @@ view Tray(attempt: Attempt, at: Size) {
       </button>
     </div>
   }
-}
-
-// Letters that happen to spell an offensive word are shuffled again.
-fn shuffled(take letters: List<u8>, shuffles: Int) -> List<u8> {
-  var rng = random.new(shuffles)
-  if shuffles > 0 { rng.shuffle(edit letters) }
-  offensive = dictionary.offensive_words()
-  while offensive.has(letters.utf8_lossy()) { rng.shuffle(edit letters) }
-  letters
 }
 
 // Where a letter is offered more than once, the word uses its copies from the left.

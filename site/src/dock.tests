@@ -2,6 +2,7 @@ import codec
 import json
 import random
 import test_tabs { BrowserTab, css, open_tab }
+import ./advice { shuffled }
 import ./atlas
 import ./dictionary
 import ./logbook { Logbook }
