@@ -18,3 +18,24 @@ test "on a phone, How to play opens at its title and first example, each time" {
     expect tab.count(css(".help")) == 0
   }
 }
+
+test "each dialog opens at its very top, by a tap or a key, and Esc closes it" {
+  set_time_limit(120s)
+  (width, height) = each((320, 568), (568, 320), (1280, 480))
+  tab = open_phone("/", width, height)
+  for button in ["Rivers", "How to play"] {
+    for is_tapped in [true, false] {
+      if is_tapped { tab.tap(button) } else { tab.press_in(button, "enter") }
+      wait(1s)
+      opened_at = tab.bounding_box(css("dialog h2"))
+      tab.scroll_by(css("dialog"), 0.0, -2000.0)
+      wait(1s)
+      expect tab.bounding_box(css("dialog h2")) == opened_at
+      tab.scroll_by(css("dialog"), 0.0, 2000.0)
+      wait(1s)
+      expect tab.bounding_box(css("dialog h2")).y < opened_at.y
+      tab.press("escape")
+      expect tab.count(css("dialog")) == 0
+    }
+  }
+}
