@@ -1,5 +1,5 @@
 .help { width: min(33rem, 100vw - 1rem); max-width: none; }
-h2 { margin: 0; font: 700 1.4rem / 1.3 var(--font-heading); }
+h2 { margin: 0; font: 700 1.4rem / 1.3 var(--font-heading); outline: none; }
 p { margin: 12px 0; color: inherit; }
 
 .sum {

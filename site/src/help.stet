@@ -5,7 +5,8 @@ import ./letters { capitals }
 
 pub view Help(on.close) {
   <dialog.Dialog class="help" aria-label="How to play" on.close={on.close()}>
-    <h2>"How to play"</h2>
+    // Otherwise the focus would start on the button, and take the dialog to its end.
+    <h2 tabindex="-1" autofocus>"How to play"</h2>
     <p>
       "Put a word in every pool, and get the water from the bathtub to the sea. Wherever two streams meet, "
       <strong>"all their letters make one longer word."</strong>
