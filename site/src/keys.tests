@@ -108,3 +108,38 @@ test "a key changes only a pool that has the ring, whether or not the river is f
   tab.press(each("escape", "backspace", "delete", "e", "enter", "left"))
   for at, word in words_shown(tab) { expect ringed[at] or word == before[at] }
 }
+
+fn is_selected(tab: BrowserTab, pool: Str) -> Bool {
+  tab.count(css(".selected [aria-label='{pool}']")) == 1
+}
+
+test "Enter goes to the next pool after a click on Check" {
+  tab = open_tab("/?river=11")
+  press_each(tab, "t o e")
+  tab.click("Check")
+  press_each(tab, "enter t o w e l")
+  expect words_shown(tab)[..3] == ["OWL", "TOE", "TOWEL"]
+}
+
+test "Enter goes to the next pool after a word is clicked in from the tray, with either E" {
+  tab = open_tab("/?river=11")
+  for letter in ["T", "O"] { tab.click(css(".letter", text: letter)) }
+  tab.click(css(".letter:nth-child({each(1, 2)})"))
+  tab.press("enter")
+  expect words_shown(tab)[1] == "TOE" and is_selected(tab, "Junction 1")
+}
+
+test "Enter goes to the next pool as soon as the page loads" {
+  tab = open_tab("/?river=11")
+  tab.press("enter")
+  expect is_selected(tab, "Junction 1")
+}
+
+test "Enter on Hint, when Tab has reached it, gives one hint" {
+  tab = open_tab("/?river=11")
+  press_each(tab, "t o e")
+  tab_to(tab, "Hint")
+  tab.press("enter")
+  expect words_shown(tab).join("").size == "owltoerainwatermelon".size + 1
+  expect tab.is_focused("Hint")
+}
