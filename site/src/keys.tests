@@ -143,3 +143,85 @@ test "Enter on Hint, when Tab has reached it, gives one hint" {
   expect words_shown(tab).join("").size == "owltoerainwatermelon".size + 1
   expect tab.is_focused("Hint")
 }
+
+// These all leave the focus somewhere other than in a pool.
+type Detour = reload | scenery | dock | check | take_back | start_over | letter(Int) | next_river
+
+const detours: List<Detour> = [:reload, :scenery, :dock, :check, :take_back, :start_over]
+  + [:letter(1), :letter(2), :letter(3), :next_river]
+
+fn take_detour(tab: BrowserTab, detour: Detour) {
+  tab.type("Spring 2", "t")
+  match detour {
+    :reload => tab.reload()
+    :scenery => tab.click(css("h1"))
+    :dock => tab.click(css("#advice"))
+    :check => {
+      tab.type("Spring 3", "met")
+      tab.click("Check")
+    }
+    :take_back => tab.click("Take back a letter")
+    :start_over => tab.click("Start over")
+    :letter(place) => {
+      tab.click("Shuffle")
+      tab.click(css(".letter:nth-child({place} of :enabled)"))
+    }
+    :next_river => {
+      for at, word in ["toe", "towel", "elm"] { tab.type(css("#field-{at + 1}"), word) }
+      tab.type("Junction 2", "marine")
+      tab.click("Next river")
+    }
+  }
+}
+
+fn selected_pool(tab: BrowserTab) -> Text { tab.name_of(css(".selected input")) }
+
+test "wherever the mouse has left the focus, Enter does what it does in the pool" {
+  set_time_limit(120s)
+  detour = detours[each(0..detours.size)]
+  (tab, in_pool) = (open_tab("/?river=11"), open_tab("/?river=11", browser: "another"))
+  for either in [tab, in_pool] { take_detour(either, detour) }
+  before = selected_pool(tab)
+  in_pool.focus(before)
+  for either in [tab, in_pool] { either.press("enter") }
+  expect selected_pool(tab) == selected_pool(in_pool) and selected_pool(tab) != before
+  expect words_shown(tab) == words_shown(in_pool)
+}
+
+test "Enter presses any of the dock's buttons that Tab has reached, and holding it does no more" {
+  set_time_limit(120s)
+  (typed, button, word) = each(
+    ("te", css(".letter", text: "O"), "TEO"),
+    ("to", "Take back a letter", "T"),
+    ("to", "Shuffle", "TO"),
+    ("toe", "Check", "TOE"),
+    ("to", "Start over", ""),
+  )
+
+  tab = open_tab("/?river=11")
+  tab.type("Spring 2", typed)
+  tab_to(tab, button)
+  before = tab.screen()
+  tab.key_down("enter")
+  expect tab.screen() != before and words_shown(tab)[1] == word
+  tab.key_repeat("enter")
+  tab.key_up("enter")
+  expect selected_pool(tab) == "Spring 2"
+}
+
+test "in a dialog, Enter never moves the selection" {
+  set_time_limit(120s)
+  tab = open_tab("/?river=11")
+  tab.press("t")
+  tab.click("Start over")
+  tab.click(each("How to play", "Rivers"))
+  match each(0..4) {
+    0 => {}
+    1 => tab.click(css("dialog h2"))
+    2 => tab.click("Undo")
+    else => tab.click("Dismiss")
+  }
+
+  tab.press("enter")
+  expect tab.count(css("#pool-1.selected")) == 1
+}
