@@ -47,7 +47,6 @@ footer:has(#score) { padding-block: 6px 9px; }
 .controls::before { content: ""; flex: 1; margin-right: -18px; }
 .anchored { flex: 1; flex-wrap: nowrap; justify-content: end; align-self: end; }
 .vacant button { visibility: hidden; }
-.vacant:focus-visible { outline: none; }
 
 button {
   height: 42px;
@@ -59,7 +58,8 @@ button {
 
 button.icon { width: 42px; }
 button:hover:enabled { background: #ffffff33; }
-:focus-visible { outline: 3px solid #fff; outline-offset: 2px; }
+button:focus-visible { outline: 3px solid #fff; outline-offset: 2px; }
+[tabindex="-1"] { outline: none; }
 
 /* Those that don't fit wrap out of sight. The line lies in the dock's padding, and moves nothing. */
 #dead-ends {

@@ -95,13 +95,20 @@ view Tray(attempt: Attempt, at: Size) {
     else => []
   }
 
+  // A letter that's clicked gives up the focus, or Enter would press it again. The pool can't take
+  // it, since that would open a phone's keyboard.
+  fn add(letter: Str, press: PointerEvent) {
+    game.add_letter(letter)
+    if press.click_count > 0 { Window.focus("tray") }
+  }
+
   if not @offered.is_empty() {
-    <div class="tray" role="group" aria-label="Letters for this pool">
+    <div id="tray" class="tray" role="group" aria-label="Letters for this pool" tabindex="-1">
       for place, letter in capitals(@offered) key place {
         <button
           class="plain letter"
           disabled={is_spent(@offered, place, attempt.words[at])}
-          on.click={game.add_letter(letter)}
+          on.click={add(letter, event)}
         >
           {letter}
         </button>

@@ -1,4 +1,5 @@
 // The keyboard. Typing goes to the selected pool, wherever on the page the focus is.
+import page
 import ./advice
 import ./game
 import ./letters
@@ -8,9 +9,11 @@ pub fn press(event: KeyEvent) {
   (attempt, at) = (copy game.attempt, game.selected)
   count = attempt.words.size
   match event.key {
-    // On a button, Enter has to press the button.
-    "Enter" if event.in_text_field and attempt.reaches_sea() => Window.focus("next")
-    "Enter" if event.in_text_field => go_to(advice.next_pool(attempt, at))
+    // On a button, Enter has to press the button. One that's being held may have just done that.
+    "Enter" if not event.in_text_field and (event.repeat or page.exists("button:enabled:focus")) =>
+      return
+    "Enter" if attempt.reaches_sea() => Window.focus("next")
+    "Enter" => go_to(advice.next_pool(attempt, at))
     "ArrowRight" => go_to((at + 1) % count)
     "ArrowLeft" => go_to((at + count - 1) % count)
     "ArrowDown" => go_to(attempt.river.below(at) else at)
