@@ -1,6 +1,7 @@
 // The notice that offers to undo Start over, and what it has to keep clear of.
 import test_tabs { BrowserTab, css, wait }
-import ./measuring { are_apart, are_in_window, open_phone, selection, shows_selection }
+import ./atlas
+import ./measuring { are_apart, are_in_window, open_phone, scroll, selection, shows_selection }
 
 with test_tabs
 
@@ -29,4 +30,58 @@ test "the notice keeps off the selected pool in other rivers too" {
   tab = open_phone("/?river={number}", width, height)
   for button in [first_letter, "Start over", first_letter, first_letter] { tab.tap(button) }
   expect_all_in_view(tab, width, height)
+}
+
+const windows: List<(Int, Int)> = [
+  (320, 568), (390, 844), (568, 320), (844, 390), (1000, 730), (1100, 800),
+]
+
+// Between them these have a pool to fill at the far right, and a long one just above the sea.
+const rivers: List<Int> = [6, 13]
+
+test "one notice or two keep clear of any pool that a letter goes into" {
+  set_time_limit(180s)
+  (width, height) = windows[each(0..windows.size)]
+  number = rivers[each(0..rivers.size)]
+  tab = open_phone("/?river={number}", width, height)
+  for at, pool in atlas.entries[number - 1].river.pools {
+    if pool.is_fixed { continue }
+    for notices in 1..=2 {
+      tab.press("q")
+      tab.tap("Start over")
+      tab.focus(css("#field-{at}"))
+      scroll(tab, if notices == 1 { -2000.0 } else { 2000.0 })
+      tab.press("q")
+      expect tab.count(css(".toast")) == notices
+      expect_all_in_view(tab, width, height)
+    }
+
+    for _ in 0..2 { tab.tap(css(".toast:first-of-type [aria-label='Dismiss']")) }
+  }
+}
+
+test "the notice doesn't come over the selected pool, nor the keys take the selection under it" {
+  set_time_limit(120s)
+  (width, height) = each((844, 390), (568, 320), (390, 664))
+  tab = open_phone("/?river={each(5, 8)}", width, height)
+  tab.tap(first_letter)
+  tab.tap("Start over")
+  expect_all_in_view(tab, width, height)
+  for key in "enter enter right right right right right".words() {
+    tab.press(key)
+    wait(200ms)
+    expect are_apart(tab, ".toast", selection)
+  }
+}
+
+test "Undo stays in reach for ten seconds, while letters are entered" {
+  set_time_limit(120s)
+  tab = open_phone("/?river=5", 844, 390)
+  tab.type("Spring 3", "sip")
+  tab.tap("Start over")
+  tab.tap("Junction 1")
+  tab.press("s")
+  wait(8s)
+  tab.tap("Undo")
+  expect tab.value("Spring 3") == "sip" and tab.value("Junction 1") == "s"
 }
