@@ -36,11 +36,33 @@ body { margin: 0; background: var(--sky); }
 .missing { background: #ffe6df; color: #932410; }
 .left-over { background: #fff6d2; color: #574410; }
 
-/* Toasts keep clear of the dock. */
-.toasts { --toasts-inset: auto 1rem 10rem auto; }
+/* Toasts stand on the dock, or in an older browser keep clear of its usual height. */
+.toasts { --toasts-inset: auto 1rem 11.5rem auto; }
 
-@media (width < 640px) {
-  .toasts { --toasts-inset: auto 1rem 11.5rem auto; }
+@supports (bottom: anchor-size(--dock height)) {
+  .toasts { --toasts-inset: auto 1rem calc(anchor-size(--dock height) + 4px) auto; }
+}
+
+/* A long link would widen them all, and take Undo off the screen. */
+.toast { overflow-wrap: anywhere; }
+
+/* Where there's room they stand side by side, so that they hide little of the map. */
+@media (width >= 640px) or (height < 500px) {
+  .toasts:popover-open {
+    display: flex;
+    flex-flow: row wrap-reverse;
+    justify-content: end;
+    align-items: flex-start;
+    column-gap: 8px;
+    width: max-content;
+    max-width: calc(100vw - 2rem);
+  }
+
+  .toast { width: 21rem; }
+}
+
+@media (height < 500px) {
+  .toast { gap: 4px; width: auto; padding: 4px 4px 4px 10px; font-size: 0.85rem; }
 }
 
 @media (prefers-reduced-motion: reduce) {

@@ -3,6 +3,7 @@
 footer {
   position: sticky;
   bottom: 0;
+  anchor-name: --dock;
   flex: 1 0 auto;
   display: flex;
   flex-direction: column;

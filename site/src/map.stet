@@ -1,6 +1,6 @@
 // The map: streams drawn in SVG, with the pools' tiles laid over them in HTML.
 import browser
-import page
+import page { Rect }
 import ./attempt { Attempt }
 import ./duck { Duck }
 import ./finale { Rainbow, Whale }
@@ -17,6 +17,12 @@ pub view RiverMap(attempt: Attempt, width: F64, height: F64) {
   live plan = layout.arrange(@river, width, height)
   var flow = Flow(@river, sources.springs(@river, @plan)[0])
   live has_arrived = @flow.levels[@river.mouth()] == 1.0
+  live is_all_in_view = width >= roomy_width and @plan.height <= height
+
+  // The box of the notices on top of the dock, while one of them offers to undo Start over.
+  live has_notices = game.start_over.running and not @is_all_in_view
+  var last_measured: Rect? = none
+  live notices: Rect? = if @has_notices { @last_measured } else { none }
 
   task run_water {
     run while not @flow.is_still(attempt)
@@ -34,16 +40,32 @@ pub view RiverMap(attempt: Attempt, width: F64, height: F64) {
   task follow_moves {
     restart on game.move_count
 
-    if width >= roomy_width and @plan.height <= height { return }
+    if @is_all_in_view { return }
 
     // By the next frame the move is drawn, and Back has restored the old scroll position.
     _ = await Window.next_frame()
     bring_into_view(game.selected)
   }
 
+  task measure_notices {
+    run while @has_notices
+
+    await page.watch_rect(".toasts", box => @last_measured = box)
+  }
+
+  // A notice may come over the selected pool, or the keys may select one that's under a notice.
+  task dodge_notices {
+    restart on @notices, game.selected
+
+    covered = @notices else return
+    _ = await Window.next_frame()
+    if is_under(game.selected, covered) { bring_into_view(game.selected) }
+  }
+
   <div
     class="map"
     style.height="{@plan.height}px"
+    style.--notices-height="{@notices?.height else 0.0}px"
     style.--tile-width="{@plan.tile_width}px"
     style.--tile-height="{@plan.tile_height}px"
   >
@@ -68,22 +90,30 @@ pub view RiverMap(attempt: Attempt, width: F64, height: F64) {
 }
 
 // From this width up, the heading and the dock keep to their usual heights, so a map that's no
-// taller than it was asked to be is all in view. Not measuring it lets most tests do without
-// Chromium.
+// taller than it was asked to be is all in view, and the notices fit side by side below its last
+// pool. Not measuring it lets most tests do without Chromium.
 const roomy_width = 1100.0
 
 // This leaves room for the ring around a pool.
 const clearance = 8.0
 
 // Scrolls just far enough to show a pool and its signs above the dock, which covers the bottom of
-// the window. If there isn't room for them all, the top of them is shown.
+// the window, and above Start over's notice. If there isn't room for them all, the top of them is
+// shown.
 fn bring_into_view(at: Size) {
-  (some(tiles), some(dock)) = (page.rect("#pool-{at}"), page.rect("footer")) else return
+  in_the_way = if game.start_over.running { ".toasts" } else { "footer" }
+  (some(tiles), some(cover)) = (page.rect("#pool-{at}"), page.rect(in_the_way)) else return
   highest = page.rect("#pool-{at} .sandbar") else page.rect("#pool-{at} .mark") else tiles
   lowest = page.rect("#pool-{at} .notes") else tiles
-  hidden_by_dock = max(lowest.y + lowest.height + clearance - dock.y, 0.0)
-  distance = min(hidden_by_dock, highest.y - clearance - banner_height())
+  hidden = max(lowest.y + lowest.height + clearance - cover.y, 0.0)
+  distance = min(hidden, highest.y - clearance - banner_height())
   if distance != 0.0 { window.scroll_by(0.0, distance) }
+}
+
+fn is_under(at: Size, notices: Rect) -> Bool {
+  [".tiles", ".sandbar", ".mark", ".missing", ".left-over"].any(
+    part => page.rect("#pool-{at} {part}") is some(box) and box.overlaps(notices)
+  )
 }
 
 // In a short window, a bad link's message is pinned over the top of the map.

@@ -56,7 +56,7 @@ test "one notice or two keep clear of any pool that a letter goes into" {
       expect_all_in_view(tab, width, height)
     }
 
-    for _ in 0..2 { tab.tap(css(".toast:first-of-type [aria-label='Dismiss']")) }
+    wait(11s)
   }
 }
 
