@@ -85,3 +85,17 @@ test "Undo stays in reach for ten seconds, while letters are entered" {
   tab.tap("Undo")
   expect tab.value("Spring 3") == "sip" and tab.value("Junction 1") == "s"
 }
+
+test "the notice keeps clear after a check, a hint and a change of river too" {
+  set_time_limit(120s)
+  (width, height) = each((844, 390), (360, 640))
+  tab = open_phone("/?river=14", width, height)
+  tab.tap(first_letter)
+  tab.tap("Start over")
+  tab.type("Junction 2", "birthday")
+  for buttons in [["Check"][..], ["Hint"], ["Rivers", "8. The Long Wade"]] {
+    scroll(tab, -2000.0)
+    for button in buttons { tab.tap(button) }
+    expect_all_in_view(tab, width, height)
+  }
+}

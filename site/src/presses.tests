@@ -114,3 +114,12 @@ test "a tap too many at either edge of Hint leaves the river finished" {
     expect tab.address() == "/?river=1" and words_shown(tab) == ["TEA", "RIP", "PIRATE"]
   }
 }
+
+test "one Enter too many on Hint leaves the river finished too" {
+  tab = open_tab("/?river=1")
+  tab.type("Junction 1", "pirat")
+  tab.press_in("Hint", "enter")
+  tab.press("enter")
+  expect tab.address() == "/?river=1" and words_shown(tab) == ["TEA", "RIP", "PIRATE"]
+  expect tab.is_focused("Next river")
+}
