@@ -1,5 +1,9 @@
 # Reviews
 
+Bugs 1, 2, 3 and 5 have since been fixed, and the link of bug 6 now wraps. offensive.txt now has the
+removed slurs, and the five words that the first review names. Bugs 4 and 7, and the other gaps,
+are still open.
+
 ## 9 January 2027, at 1c66cfe
 
 I played the built site in Chromium with real clicks, taps and keys, from 360 by 640 to 1920 by
