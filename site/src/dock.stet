@@ -99,7 +99,7 @@ view Tray(attempt: Attempt, at: Size) {
   // it, since that would open a phone's keyboard.
   fn add(letter: Str, press: PointerEvent) {
     game.add_letter(letter)
-    if press.click_count > 0 { Window.focus("tray") }
+    if press.click_count > 0 and not game.attempt.reaches_sea() { Window.focus("tray") }
   }
 
   if not @offered.is_empty() {
