@@ -1,15 +1,8 @@
-import test_tabs { BrowserTab, css, open_tab, role }
-import ./reading { advice_shown, words_shown }
+import test_tabs { css, open_tab, role }
+import ./playing { finish_by_hints }
+import ./reading { words_shown }
 
 with test_tabs
-
-fn finish_by_hints(tab: BrowserTab) {
-  for _ in 0..40 {
-    if tab.is_visible("Hint") { tab.click("Hint") }
-  }
-
-  expect advice_shown(tab) == "The river has reached the sea!"
-}
 
 test "the atlas marks and counts the finished rivers, and opens any other" {
   tab = open_tab("/?river=4")
@@ -44,7 +37,7 @@ test "an uncharted river has as many springs as promised, and can be finished" {
     expect tab.count(css(".source")) == springs
   }
 
-  finish_by_hints(tab)
+  _ = finish_by_hints(tab, most_hints: 40)
 }
 
 test "a river made from a word hides it, and reaches a friend by its address" {
@@ -54,8 +47,7 @@ test "a river made from a word hides it, and reaches a friend by its address" {
   tab.click("Split it")
   friend = open_tab(tab.address(), browser: "friend")
   expect words_shown(friend) == words_shown(tab) and words_shown(friend).last() == ""
-  finish_by_hints(friend)
-  expect words_shown(friend).last() == "BIRTHDAY"
+  expect finish_by_hints(friend).last() == "BIRTHDAY"
 }
 
 test "a word that can't be used is explained" {

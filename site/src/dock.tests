@@ -1,17 +1,14 @@
 import codec
-import json
 import random
 import test_tabs { BrowserTab, css, open_tab }
 import ./advice { shuffled }
 import ./atlas
 import ./dictionary
-import ./logbook { Logbook }
-import ./reading { advice_shown, words_shown }
+import ./playing { finish_by_hints, store_finished }
+import ./reading { advice_shown, tray_shown, words_shown }
 import ./solutions { all_solutions }
 
 with test_tabs
-
-fn tray(tab: BrowserTab) -> Text { tab.texts(css(".letter")).join("") }
 
 fn spent(tab: BrowserTab) -> Text { tab.texts(css(".letter:disabled")).join("") }
 
@@ -20,7 +17,7 @@ test "a word can be spelled from the tray, and taken back" {
   tab.click("Spring 2")
 
   // These are WATERMELON and the sandbars I and O, less RAIN and OWL.
-  expect tray(tab) == "EEMOT"
+  expect tray_shown(tab) == "EEMOT"
   expect advice_shown(tab) == "Choose 3 of these letters that make a word."
   for letter in ["T", "O"] { tab.click(css(".letter", text: letter)) }
   tab.click(css(".letter:first-child"))
@@ -35,7 +32,7 @@ test "a solution that isn't the river's own can be tapped in from the tray" {
   tab.type("Junction 2", "verticals")
   for (pool, offered, word) in [("Junction 1", "ACERV", "CRAVE"), ("Spring 3", "ERV", "REV")] {
     tab.click(pool)
-    expect tray(tab) == offered
+    expect tray_shown(tab) == offered
     for letter in word.chars { tab.click(css(".letter", text: "{letter}")) }
   }
 
@@ -47,10 +44,10 @@ test "when nothing can fit there's no tray, until the word in the way is changed
   tab.type("Spring 1", "zoo")
   tab.click("Spring 2")
   expect advice_shown(tab) == "Nothing can fit here until one of your other words changes."
-  expect tray(tab) == ""
+  expect tray_shown(tab) == ""
   tab.type("Spring 1", "mow")
   tab.click("Spring 2")
-  expect tray(tab) == "ADE"
+  expect tray_shown(tab) == "ADE"
 }
 
 test "when another stream leaves too few letters, nothing can fit" {
@@ -60,7 +57,7 @@ test "when another stream leaves too few letters, nothing can fit" {
   tab.type("Spring 3", "met")
   tab.click("Junction 1")
   expect advice_shown(tab) == "Nothing can fit here until one of your other words changes."
-  expect tray(tab) == ""
+  expect tray_shown(tab) == ""
 }
 
 test "when the tray spells no word, it stays, and nothing is asked of it" {
@@ -70,7 +67,7 @@ test "when the tray spells no word, it stays, and nothing is asked of it" {
   for start in ["", "melt"] {
     tab.type("Junction 1", start)
     expect advice_shown(tab) == "Nothing can fit here until one of your other words changes."
-    expect tray(tab) == "ELMTW"
+    expect tray_shown(tab) == "ELMTW"
   }
 
   tab.type("Junction 1", "meltw")
@@ -83,15 +80,15 @@ test "when the tray spells no word, it stays, and nothing is asked of it" {
 test "shuffling changes only the order of the letters" {
   tab = open_tab("/?river=11")
   tab.click("Spring 2")
-  before = tray(tab)
+  before = tray_shown(tab)
   tab.click("Shuffle")
-  expect tray(tab) != before and tray(tab).bytes.sorted() == before.bytes
+  expect tray_shown(tab) != before and tray_shown(tab).bytes.sorted() == before.bytes
 }
 
 test "a fixed pool has no tray" {
   tab = open_tab("/?river=11")
   tab.click("Spring 1")
-  expect tray(tab) == "" and advice_shown(tab) == "OWL is fixed. Pick another pool to fill."
+  expect tray_shown(tab) == "" and advice_shown(tab) == "OWL is fixed. Pick another pool to fill."
 }
 
 test "hints spell out a word, and are counted at the end" {
@@ -169,13 +166,8 @@ test "the end of a river leads to the next one that's unfinished" {
 }
 
 test "after the last unfinished river of the atlas comes an uncharted one" {
-  var log = Logbook()
-  for entry in atlas.entries[1..] {
-    for at, pool in entry.river.pools { log.enter(entry.river, at, pool.answer) }
-  }
-
   tab = open_tab("/")
-  tab.store(:local, "logbook", json.encode(log))
+  store_finished(tab, atlas.entries[1..])
   tab.visit("/?river=16")
   tab.click("Next river")
   expect tab.address() == "/?river=1"
@@ -240,16 +232,6 @@ test "a hint keeps a word whose only partner is rare" {
   expect advice_shown(tab) == "The river has reached the sea!"
 }
 
-// Takes hints until the end, and returns the words that are then in the pools.
-fn finish_by_hints(tab: BrowserTab) -> List<Text> {
-  for _ in 0..30 {
-    if tab.is_visible("Hint") { tab.click("Hint") }
-  }
-
-  expect advice_shown(tab) == "The river has reached the sea!"
-  words_shown(tab)
-}
-
 test "hints keep a word that needs a rare one further down" {
   tab = open_tab("/?river=15")
   tab.type("Spring 3", "the")
@@ -288,7 +270,7 @@ test "Shuffle doesn't spell out a crude word" {
   tab.click("Spring 2")
   for _ in 0..12 {
     tab.click("Shuffle")
-    expect tray(tab) is "ITT" | "TTI"
+    expect tray_shown(tab) is "ITT" | "TTI"
   }
 }
 
@@ -303,7 +285,7 @@ test "the tray doesn't spell a removed slur, on opening or in 500 shuffles" {
   tab.click(pool)
   for shuffles in 0..=500 {
     if shuffles > 0 { tab.click("Shuffle") }
-    expect tray(tab) != slur and tray(tab).bytes.sorted() == letters.bytes
+    expect tray_shown(tab) != slur and tray_shown(tab).bytes.sorted() == letters.bytes
   }
 }
 

@@ -1,21 +1,10 @@
 // The other words of a finished river, as the player sees them.
 import codec
 import test_tabs { BrowserTab, css, open_tab }
+import ./playing { fill, solve_picnic_forks }
 import ./reading { advice_shown, other_words_shown, words_shown }
 
 with test_tabs
-
-fn fill(tab: BrowserTab, entries: [(Str, Str)]) {
-  for (pool, word) in entries { tab.type(pool, word) }
-}
-
-fn open_picnic() -> BrowserTab {
-  tab = open_tab("/?river=11")
-  fill(tab, [
-    ("Spring 2", "toe"), ("Junction 1", "towel"), ("Spring 3", "elm"), ("Junction 2", "marine"),
-  ])
-  tab
-}
 
 fn expect_no_sentence_in_any_pool(tab: BrowserTab) {
   for at in 0..words_shown(tab).size {
@@ -37,7 +26,8 @@ test "the other words come with the last word, and follow the arrow keys" {
 }
 
 test "a pool may have several other words, one or none, or be fixed" {
-  tab = open_picnic()
+  tab = open_tab("/?river=11")
+  solve_picnic_forks(tab)
   for (pool, sentence) in [
     ("Junction 2", "Instead of MARINE: REMAIN, AIRMEN."),
     ("Junction 1", "Instead of TOWEL: OWLET."),
@@ -93,7 +83,8 @@ test "each finished river has its own other words, and an unfinished one has non
 }
 
 test "looking changes no word or count, and saves nothing" {
-  tab = open_picnic()
+  tab = open_tab("/?river=11")
+  solve_picnic_forks(tab)
   (words, saved) = (words_shown(tab), tab.stored(:local, "logbook"))
   for at in 0..words.size {
     tab.click(css("#field-{at}"))

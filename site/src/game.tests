@@ -3,6 +3,7 @@ import random
 import test_tabs { BrowserTab, css, open_tab, role }
 import ./helpers { river_of }
 import ./logbook { Progress }
+import ./playing { type_answers }
 import ./reading { advice_shown, words_shown }
 
 with test_tabs
@@ -54,9 +55,7 @@ fn saved_progress(tab: BrowserTab, written: Str) -> Progress {
 fn make_move(tab: BrowserTab, place: Place, move: Move) {
   match move {
     :visit(_) => tab.visit(place.address)
-    :solve => for at, pool in river_of(place.written).pools {
-      if not pool.is_fixed { tab.type(css("#field-{at}"), pool.answer) }
-    }
+    :solve => type_answers(tab, river_of(place.written))
     :mistype => tab.type(css(if place == :gutter { "#field-1" } else { "#field-2" }), "moon")
     :check => if tab.is_visible("Check") and tab.is_enabled("Check") { tab.click("Check") }
     :hint => if tab.is_visible("Hint") { tab.click("Hint") }

@@ -30,7 +30,7 @@ test "a crude word is hinted only as the river's own answer, and the player's ow
 }
 
 // Takes hints until the end, and returns the words that are then in the pools.
-fn finish_by_hints(take attempt: Attempt) -> List<Text> {
+fn follow_hints(take attempt: Attempt) -> List<Text> {
   for _ in 0..attempt.river.pools.sum(pool => pool.size()) {
     found = hint(attempt, 0) else break
     expect attempt.enter(found.at, found.start)
@@ -47,7 +47,7 @@ test "hints keep the words of any solution, as long as the rest of it is familia
   for solution in all_solutions(river) {
     for stage in stages_of(river, solution) {
       if solution.any(word => not stage.words.has(word) and not familiar.has(word)) { continue }
-      finished = finish_by_hints(stage)
+      finished = follow_hints(stage)
       for at, word in stage.words { expect word == "" or finished[at] == word }
     }
   }
@@ -81,7 +81,7 @@ test "hints keep every letter of a familiar solution that's partly typed" (seed:
   solution = rng.choice(solutions) else panic("the river's own answers are familiar")
   var attempt = Attempt(river)
   for at, word in solution { attempt.enter(at, word[..rng.between(0, word.size)]) }
-  finished = finish_by_hints(attempt)
+  finished = follow_hints(attempt)
   for at, start in attempt.words { expect finished[at].starts_with(start) }
 }
 
@@ -110,14 +110,14 @@ test "whatever follows it, a hint keeps a start that a familiar solution has" (s
 }
 
 test "of two words that clash, the first is kept, and a whole word comes before a start" {
-  expect finish_by_hints(attempt_of("MEADOW(dam owe)", ["mad", "mow"]))[0] == "mad"
-  expect finish_by_hints(attempt_of("MEADOW(dam owe)", ["mo", "mad"]))[1] == "mad"
+  expect follow_hints(attempt_of("MEADOW(dam owe)", ["mad", "mow"]))[0] == "mad"
+  expect follow_hints(attempt_of("MEADOW(dam owe)", ["mo", "mad"]))[1] == "mad"
 }
 
 test "a rare word that saves one of the player's doesn't let in another for a mere start" {
   attempt = attempt_of("DOWNSTREAM-e(MEADOW(dam owe) stern)", ["awe", "", "", "ter"])
   expect dictionary.is_word("terns")
-  expect finish_by_hints(attempt) == ["awe", "mod", "meadow", "stern", "downstream"]
+  expect follow_hints(attempt) == ["awe", "mod", "meadow", "stern", "downstream"]
   expect hint(attempt, 3) == Hint { at: 3, start: "s" }
 }
 

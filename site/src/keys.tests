@@ -1,11 +1,8 @@
 import test_tabs { BrowserTab, css, open_tab }
-import ./reading { advice_shown, words_shown }
+import ./playing { press_each, solve_picnic_forks }
+import ./reading { advice_shown, is_selected, selected_pool, words_shown }
 
 with test_tabs
-
-fn press_each(tab: BrowserTab, keys: Str) {
-  for key in keys.words() { tab.press(key) }
-}
 
 test "a river can be finished from the keyboard, without a click" {
   tab = open_tab("/?river=11")
@@ -109,10 +106,6 @@ test "a key changes only a pool that has the ring, whether or not the river is f
   for at, word in words_shown(tab) { expect ringed[at] or word == before[at] }
 }
 
-fn is_selected(tab: BrowserTab, pool: Str) -> Bool {
-  tab.count(css(".selected [aria-label='{pool}']")) == 1
-}
-
 test "Enter goes to the next pool after a click on Check" {
   tab = open_tab("/?river=11")
   press_each(tab, "t o e")
@@ -167,14 +160,11 @@ fn take_detour(tab: BrowserTab, detour: Detour) {
       tab.click(css(".letter:nth-child({place} of :enabled)"))
     }
     :next_river => {
-      for at, word in ["toe", "towel", "elm"] { tab.type(css("#field-{at + 1}"), word) }
-      tab.type("Junction 2", "marine")
+      solve_picnic_forks(tab)
       tab.click("Next river")
     }
   }
 }
-
-fn selected_pool(tab: BrowserTab) -> Text { tab.name_of(css(".selected input")) }
 
 test "wherever the mouse has left the focus, Enter does what it does in the pool" {
   set_time_limit(120s)

@@ -1,19 +1,18 @@
-import json
 import random
 import test_tabs { BrowserTab, css, wait }
 import ./atlas
-import ./logbook { Logbook }
 import ./measuring {
   are_apart, are_in_window, open_phone, overlap, scroll, selection, shows_selection,
 }
-import ./reading { other_words_shown }
+import ./playing { fill, first_free_letter, store_finished, type_answers }
+import ./reading { dead_ends_shown, is_selected, other_words_shown }
 
 with test_tabs
 
 test "on a phone held sideways, a tapped letter goes into a pool that can be seen" {
   set_time_limit(120s)
   tab = open_phone("/?river=14", 844, 390)
-  expect tab.count(css(".selected [aria-label='Junction 2']")) == 1 and shows_selection(tab)
+  expect is_selected(tab, "Junction 2") and shows_selection(tab)
   scroll(tab, -2000.0)
   expect not shows_selection(tab)
   tab.tap(css(".letter", text: "A"))
@@ -34,9 +33,8 @@ type Move =
 fn make_move(tab: BrowserTab, move: Move, river: Int) -> Bool {
   match move {
     :tap_letter => {
-      letter = css(".letter:nth-child(1 of :enabled)")
-      if tab.count(letter) == 0 { return false }
-      tab.tap(letter)
+      if tab.count(first_free_letter) == 0 { return false }
+      tab.tap(first_free_letter)
     }
     :take_back => {
       if tab.count(css("[title='Take back a letter']:enabled")) == 0 { return false }
@@ -110,7 +108,7 @@ test "on a phone, Check brings a dead end into view, and the whole dock fits" {
     scroll(tab, away)
     tab.tap("Check")
     wait(1s)
-    expect tab.texts(css("#dead-ends s")) == [word.upper_ascii()]
+    expect dead_ends_shown(tab) == [word.upper_ascii()]
     expect tab.count(css("#pool-{at}.selected .mark")) == 1 and shows_selection(tab)
     expect are_in_window(tab, "footer button, #dead-ends s", width, height)
     expect not tab.overflows_horizontally(css("html"))
@@ -132,7 +130,7 @@ test "a long list of dead ends keeps to one line, which has the newest" {
   line = tab.bounding_box(css("#dead-ends"))
   words = tab.bounding_boxes(css("#dead-ends s"))
   expect line.height < 20.0 and words.map(word => overlap(word, line)) == [true, true, false, false]
-  expect tab.texts(css("#dead-ends s"))[..2] == ["SANDWICH", "UMBRELLA"]
+  expect dead_ends_shown(tab)[..2] == ["SANDWICH", "UMBRELLA"]
 }
 
 test "marks stay on the screen, and cover no letter or note" {
@@ -168,13 +166,8 @@ test "on a phone, a hint's notice is in view, and doesn't cover the selected poo
 test "on a phone held sideways, a bad link's message is in view, and so is the selected pool" {
   set_time_limit(120s)
   (width, height) = each((844, 390), (568, 320), (932, 430))
-  var log = Logbook()
-  for entry in atlas.entries[..13] {
-    for at, pool in entry.river.pools { log.enter(entry.river, at, pool.answer) }
-  }
-
   tab = open_phone("/", width, height)
-  tab.store(:local, "logbook", json.encode(log))
+  store_finished(tab, atlas.entries[..13])
   tab.visit("/?map=nonsense")
   for away in [0.0, 2000.0, -2000.0] {
     if away != 0.0 {
@@ -192,10 +185,7 @@ test "the rainbow is below the heading, and the house is off the sun" {
   set_time_limit(120s)
   number = each(3, 16)
   tab = open_phone("/?river={number}", 1280, 800)
-  for at, pool in atlas.entries[number - 1].river.pools {
-    if not pool.is_fixed { tab.type(css("#field-{at}"), pool.answer) }
-  }
-
+  type_answers(tab, atlas.entries[number - 1].river)
   for (width, height) in [(1280, 800), (1920, 1080), (844, 390), (390, 844), (320, 568)] {
     tab.resize(width, height)
     wait(1s)
@@ -213,7 +203,7 @@ fn shows_pool(tab: BrowserTab, at: Int) -> Bool {
 // Leaves river 15 with just its last pool to fill.
 fn open_cats_paw(width: Int, height: Int) -> BrowserTab {
   tab = open_phone("/?river=15", width, height)
-  for (pool, word) in [("Spring 3", "one"), ("Junction 1", "ocean")] { tab.type(pool, word) }
+  fill(tab, [("Spring 3", "one"), ("Junction 1", "ocean")])
   tab
 }
 

@@ -2,14 +2,11 @@
 import random
 import test_tabs { BrowserTab, css, open_tab }
 import ./atlas
-import ./reading { advice_shown, marks_shown, words_shown }
+import ./playing { solve_picnic_forks }
+import ./reading { advice_shown, dead_ends_shown, is_selected, marks_shown, words_shown }
 import ./solutions { all_solutions }
 
 with test_tabs
-
-fn is_selected(tab: BrowserTab, pool: Str) -> Bool {
-  tab.count(css(".selected [aria-label='{pool}']")) == 1
-}
 
 test "Check marks a dead end and selects it, and changes neither the letters nor the water" {
   tab = open_tab("/?river=11")
@@ -49,9 +46,9 @@ test "a word that needs a rare partner is on course, until one that needs none c
   expect marks_shown(tab) == "-, -, -"
   tab.press("e")
   expect words_shown(tab)[1] == "OWE" and marks_shown(tab) == "-, -, -" and tab.is_enabled("Check")
-  expect listed(tab) == []
+  expect dead_ends_shown(tab) == []
   tab.click("Spring 1")
-  expect listed(tab) == []
+  expect dead_ends_shown(tab) == []
 }
 
 test "good news lasts until the letters or the selection change, and doesn't come back" {
@@ -86,7 +83,7 @@ test "more words can turn the course, and a hint leaves the marks that it doesn'
   tab.click("Check")
   expect marks_shown(tab) == "clash, -, on course, on course, -, on course, -"
   tab.click("Hint")
-  expect words_shown(tab)[0] == "PE" and listed(tab) == []
+  expect words_shown(tab)[0] == "PE" and dead_ends_shown(tab) == []
   expect marks_shown(tab) == "-, -, on course, on course, -, on course, -"
 }
 
@@ -100,7 +97,9 @@ test "a word whose only partner is offensive is on course, though a hint replace
   expect advice_shown(tab) == "Rearrange these 5 letters into a word."
   tab.click("Spring 1")
   tab.click("Hint")
-  expect words_shown(tab)[0] != "SITE" and is_selected(tab, "Spring 1") and listed(tab) == []
+  expect words_shown(tab)[0] != "SITE"
+    and is_selected(tab, "Spring 1")
+    and dead_ends_shown(tab) == []
 }
 
 test "a clash and a word on course lose their marks on a reload, or on leaving the river" {
@@ -126,8 +125,6 @@ test "How to play explains Check and its three marks" {
   expect tab.texts(css(".help li strong")) == ["On course", "clash", "dead end"]
 }
 
-fn listed(tab: BrowserTab) -> List<Text> { tab.texts(css("#dead-ends s")) }
-
 fn enter_and_check(tab: BrowserTab, pool: Str, word: Str) {
   tab.type(pool, word)
   tab.click("Check")
@@ -138,18 +135,18 @@ test "dead ends are listed for their pool, outlast a reload, and are marked agai
   tab.type("Spring 2", "met")
   enter_and_check(tab, "Spring 3", "elm")
   enter_and_check(tab, "Spring 2", "tee")
-  expect listed(tab) == ["TEE", "MET"]
+  expect dead_ends_shown(tab) == ["TEE", "MET"]
   tab.click("Spring 3")
-  expect listed(tab) == []
+  expect dead_ends_shown(tab) == []
   tab.reload()
   expect marks_shown(tab) == "-, dead end, -, -, -, -, -"
   tab.type("Spring 2", "met")
-  expect marks_shown(tab) == "-, dead end, -, -, -, -, -" and listed(tab) == ["TEE", "MET"]
+  expect marks_shown(tab) == "-, dead end, -, -, -, -, -" and dead_ends_shown(tab) == ["TEE", "MET"]
   expect advice_shown(tab) == "MET is a dead end."
   tab.type("Junction 1", "towel")
   tab.type("Junction 2", "marine")
   tab.type("Spring 2", "toe")
-  expect marks_shown(tab) == "-, -, -, -, -, -, -" and listed(tab) == []
+  expect marks_shown(tab) == "-, -, -, -, -, -, -" and dead_ends_shown(tab) == []
   expect tab.texts(css("#score")) == ["4 words, with 2 checks and no hints."]
 }
 
@@ -165,22 +162,21 @@ test "a hint lists a dead end, Start over clears the list, and Undo adds it back
   tab = open_tab("/?river=11")
   tab.type("Spring 2", "met")
   tab.click("Hint")
-  expect words_shown(tab)[1] == "T" and listed(tab) == ["MET"]
+  expect words_shown(tab)[1] == "T" and dead_ends_shown(tab) == ["MET"]
   tab.type("Spring 2", "")
   tab.click("Start over")
   tab.click("Spring 2")
-  expect listed(tab) == [] and tab.is_disabled("Start over")
+  expect dead_ends_shown(tab) == [] and tab.is_disabled("Start over")
   enter_and_check(tab, "Spring 2", "tee")
   tab.click("Undo")
-  expect words_shown(tab)[1] == "TEE" and listed(tab) == ["TEE", "MET"]
+  expect words_shown(tab)[1] == "TEE" and dead_ends_shown(tab) == ["TEE", "MET"]
   tab.type("Spring 3", "met")
   expect marks_shown(tab) == "-, dead end, -, -, -, -, -"
-  for at, word in ["toe", "towel", "elm"] { tab.type(css("#field-{at + 1}"), word) }
-  tab.type("Junction 2", "marine")
+  solve_picnic_forks(tab)
   expect tab.texts(css("#score")) == ["4 words, with 1 check and 1 hint."]
   tab.visit("/?river=12")
   tab.type("Spring 2", "met")
-  expect marks_shown(tab) == "-, -, -, -, -, -, -" and listed(tab) == []
+  expect marks_shown(tab) == "-, -, -, -, -, -, -" and dead_ends_shown(tab) == []
 }
 
 test "Start over clears the count though every pool is empty, and Undo brings back no other mark" {

@@ -2,10 +2,9 @@
 import test_tabs { BrowserTab, css, wait }
 import ./atlas
 import ./measuring { are_apart, are_in_window, open_phone, scroll, selection, shows_selection }
+import ./playing { first_free_letter }
 
 with test_tabs
-
-const first_letter = css(".letter:nth-child(1 of :enabled)")
 
 fn expect_all_in_view(tab: BrowserTab, width: Int, height: Int) {
   wait(200ms)
@@ -28,7 +27,10 @@ test "the notice keeps off the selected pool in other rivers too" {
   set_time_limit(120s)
   (number, width, height) = each((2, 844, 390), (13, 844, 390), (8, 390, 664))
   tab = open_phone("/?river={number}", width, height)
-  for button in [first_letter, "Start over", first_letter, first_letter] { tab.tap(button) }
+  for button in [first_free_letter, "Start over", first_free_letter, first_free_letter] {
+    tab.tap(button)
+  }
+
   expect_all_in_view(tab, width, height)
 }
 
@@ -64,7 +66,7 @@ test "the notice doesn't come over the selected pool, nor the keys take the sele
   set_time_limit(120s)
   (width, height) = each((844, 390), (568, 320), (390, 664))
   tab = open_phone("/?river={each(5, 8)}", width, height)
-  tab.tap(first_letter)
+  tab.tap(first_free_letter)
   tab.tap("Start over")
   expect_all_in_view(tab, width, height)
   for key in "enter enter right right right right right".words() {
@@ -90,7 +92,7 @@ test "the notice keeps clear after a check, a hint and a change of river too" {
   set_time_limit(120s)
   (width, height) = each((844, 390), (360, 640))
   tab = open_phone("/?river=14", width, height)
-  tab.tap(first_letter)
+  tab.tap(first_free_letter)
   tab.tap("Start over")
   tab.type("Junction 2", "birthday")
   for buttons in [["Check"][..], ["Hint"], ["Rivers", "8. The Long Wade"]] {

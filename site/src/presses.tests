@@ -3,6 +3,7 @@ import random
 import test_tabs { BoundingBox, BrowserTab, css, open_tab, wait }
 import ./atlas
 import ./measuring { open_phone, overlap }
+import ./playing { first_free_letter, solve_picnic_forks }
 import ./reading { words_shown }
 
 with test_tabs
@@ -82,18 +83,16 @@ test "Start over never comes to where another of the dock's buttons was just pre
   set_time_limit(180s)
   (width, height) = windows[each(0..windows.size)]
   var rng = random.new(width)
-  letter = css(".letter:nth-child(1 of :enabled)")
   tab = open_phone("/?river=11", width, height)
 
   // Check goes to a pool with another tray, and later a letter finishes the river.
   tab.type("Spring 2", "met")
   tab.tap("Spring 1")
   tap_clear_of_start_over(tab, "Check")
-  for at, word in ["toe", "towel", "elm"] { tab.type(css("#field-{at + 1}"), word) }
-  tab.type("Junction 2", "marin")
-  for button in [letter, "Next river"] { tap_clear_of_start_over(tab, button) }
+  solve_picnic_forks(tab, last_word: "marin")
+  for button in [first_free_letter, "Next river"] { tap_clear_of_start_over(tab, button) }
 
-  buttons = [letter, "Shuffle", "Take back a letter", "Check", "Hint", "Next river"]
+  buttons = [first_free_letter, "Shuffle", "Take back a letter", "Check", "Hint", "Next river"]
   for _ in 0..20 {
     ready = buttons.filter(button => tab.is_visible(button) and tab.is_enabled(button))
     tap_clear_of_start_over(tab, ready[rng.below(ready.size)])

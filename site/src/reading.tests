@@ -19,3 +19,14 @@ pub fn marks_shown(tab: BrowserTab) -> Text {
     })
     .join(", ")
 }
+
+pub fn tray_shown(tab: BrowserTab) -> Text { tab.texts(css(".letter")).join("") }
+
+// Returns those of the selected pool, newest first.
+pub fn dead_ends_shown(tab: BrowserTab) -> List<Text> { tab.texts(css("#dead-ends s")) }
+
+pub fn selected_pool(tab: BrowserTab) -> Text { tab.name_of(css(".selected input")) }
+
+pub fn is_selected(tab: BrowserTab, pool: Str) -> Bool {
+  tab.count(css(".selected [aria-label='{pool}']")) == 1
+}
