@@ -1,3 +1,4 @@
+import ./dictionary
 import ./helpers { attempt_of }
 import ./making { Grade }
 import ./solutions { all_solutions, sample_rivers, stages_of }
@@ -106,4 +107,25 @@ test "the player is led to pools that still need a word" {
   expect next_pool(attempt_of(operation, ["", "", "pirate"]), 1) == 3
   expect next_pool(attempt_of(operation), 3) == 1
   expect next_pool(attempt_of(operation, ["", "zip", "pirate", "soon"]), 3) == 1
+}
+
+test "the tray keeps its letters, and never spells an offensive word, shuffled or not" {
+  set_time_limit(120s)
+  offensive = dictionary.offensive_words()
+  for word in offensive.filter(it => it.size <= 6) {
+    for shuffles in 0..20 {
+      order = shuffled(word.bytes.sorted(), shuffles)
+      expect order.sorted() == word.bytes.sorted() and not offensive.has(order.utf8_lossy())
+    }
+  }
+}
+
+test "whatever order its letters come in, the tray spells no removed slur, nor its plural" {
+  set_time_limit(120s)
+  slurs = dictionary.slur_forms().filter(form => not dictionary.is_word(form))
+  for slur in slurs {
+    for shuffles in 0..20 {
+      expect not slurs.has(shuffled(slur.bytes, shuffles).utf8_lossy())
+    }
+  }
 }

@@ -1,9 +1,10 @@
 import json
 import random
 import test_tabs { BrowserTab, css, open_tab, role }
+import ./atlas
 import ./helpers { river_of }
 import ./logbook { Progress }
-import ./playing { type_answers }
+import ./playing { store_finished, type_answers }
 import ./reading { advice_shown, words_shown }
 
 with test_tabs
@@ -170,4 +171,45 @@ test "every fresh start can be undone, and an Undo only ever adds to what's ther
       }
     }
   }
+}
+
+test "starting over can be undone" {
+  tab = open_tab("/?river=3")
+  expect tab.is_disabled("Start over")
+  tab.type("Spring 1", "woe")
+  tab.click("Hint")
+  tab.click("Start over")
+  expect words_shown(tab) == ["", "", "MEADOW"]
+  tab.click("Undo")
+  expect words_shown(tab) == ["WOE", "D", "MEADOW"]
+  tab.type("Spring 2", "dam")
+  expect tab.texts(css("#score")) == ["2 words, with 1 hint."]
+}
+
+test "the end of a river leads to the next one that's unfinished" {
+  tab = open_tab("/?river=4")
+  tab.type("Junction 1", "master")
+  tab.visit("/?river=3")
+  tab.type("Spring 1", "mow")
+  tab.type("Spring 2", "dae")
+  expect not tab.is_visible("Next river")
+  tab.type("Spring 1", "woe")
+  tab.type("Spring 2", "dam")
+  expect tab.texts(css("#score")) == ["2 words, and no hints."]
+  tab.press("enter")
+  tab.press("enter")
+  expect tab.texts(css("h2")) == ["5. Teapot Rill"]
+  tab.press("s")
+  expect words_shown(tab) == ["PAN", "RED", "S", "", "SANDPIPER"]
+}
+
+test "after the last unfinished river of the atlas comes an uncharted one" {
+  tab = open_tab("/")
+  store_finished(tab, atlas.entries[1..])
+  tab.visit("/?river=16")
+  tab.click("Next river")
+  expect tab.address() == "/?river=1"
+  tab.type("Junction 1", "pirate")
+  tab.click("Next river")
+  expect tab.address().starts_with("/?map=") and words_shown(tab).size == 7
 }

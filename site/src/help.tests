@@ -1,4 +1,4 @@
-import test_tabs { css, wait }
+import test_tabs { css, open_tab, wait }
 import ./measuring { are_in_window, open_phone }
 
 with test_tabs
@@ -38,4 +38,16 @@ test "each dialog opens at its very top, by a tap or a key, and Esc closes it" {
       expect tab.count(css("dialog")) == 0
     }
   }
+}
+
+test "How to play explains Check and its three marks" {
+  tab = open_tab("/")
+  tab.click("How to play")
+  expect tab.texts(css(".help li strong")) == ["On course", "clash", "dead end"]
+}
+
+test "How to play mentions the other words" {
+  tab = open_tab("/")
+  tab.click("How to play")
+  expect tab.has_text(css(".help"), "pick any of your words to see what else could go there")
 }

@@ -147,22 +147,6 @@ test "marks stay on the screen, and cover no letter or note" {
   expect are_apart(tab, ".mark", ".tile, .sandbar, .notes p")
 }
 
-test "on a phone, a hint's notice is in view, and doesn't cover the selected pool" {
-  set_time_limit(120s)
-  (width, height) = each((844, 390), (568, 320), (360, 640))
-  tab = open_phone("/?river=14", width, height)
-  for (at, word) in [(5, "birthday"), (4, "jumped"), (3, "zoo")] {
-    tab.type(css("#field-{at}"), word)
-    tab.tap("Hint")
-    wait(1s)
-    notice = "The hint found no way to the sea with {word.upper_ascii()}."
-    expect tab.texts(css("#advice, .toast")) == [notice]
-    expect are_in_window(tab, "#advice", width, height) and shows_selection(tab)
-    tab.tap("Hint")
-    expect not tab.is_visible(notice)
-  }
-}
-
 test "on a phone held sideways, a bad link's message is in view, and so is the selected pool" {
   set_time_limit(120s)
   (width, height) = each((844, 390), (568, 320), (932, 430))

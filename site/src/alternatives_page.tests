@@ -118,9 +118,3 @@ test "a screen reader is already listening where the sentence comes" {
   tab = open_tab("/?river=4")
   expect tab.attribute(css("#other-words"), "role") == "status" and other_words_shown(tab) == ""
 }
-
-test "How to play mentions the other words" {
-  tab = open_tab("/")
-  tab.click("How to play")
-  expect tab.has_text(css(".help"), "pick any of your words to see what else could go there")
-}

@@ -119,12 +119,6 @@ test "a clash and a word on course lose their marks on a reload, or on leaving t
   expect words_shown(tab) == ["AWE", "OWE", "MEADOW"] and marks_shown(tab) == "-, -, -"
 }
 
-test "How to play explains Check and its three marks" {
-  tab = open_tab("/")
-  tab.click("How to play")
-  expect tab.texts(css(".help li strong")) == ["On course", "clash", "dead end"]
-}
-
 fn enter_and_check(tab: BrowserTab, pool: Str, word: Str) {
   tab.type(pool, word)
   tab.click("Check")
