@@ -215,3 +215,21 @@ test "in a dialog, Enter never moves the selection" {
   tab.press("enter")
   expect tab.count(css("#pool-1.selected")) == 1
 }
+
+test "one Enter too many on Hint leaves the river finished too" {
+  tab = open_tab("/?river=1")
+  tab.type("Junction 1", "pirat")
+  tab.press_in("Hint", "enter")
+  tab.press("enter")
+  expect tab.address() == "/?river=1" and words_shown(tab) == ["TEA", "RIP", "PIRATE"]
+  expect tab.is_focused("Next river")
+}
+
+test "keys pressed while the help is open don't reach the river" {
+  tab = open_tab("/")
+  tab.click("How to play")
+  tab.press("p")
+  tab.click("Pull the plug")
+  tab.press("t")
+  expect tab.value("Junction 1") == "t"
+}

@@ -1,4 +1,5 @@
-import test_tabs { BrowserTab, css, open_tab }
+import test_tabs { BrowserTab, css, open_tab, wait }
+import ./measuring { are_apart, are_in_window, open_phone }
 
 with test_tabs
 
@@ -37,4 +38,34 @@ test "the fixed pools and the selected one are marked, and each says where it le
   expect tab.count(css(".selected")) == 1 and tab.count(css("#pool-3.selected")) == 1
   expect tab.texts(css("#signs-1 > .sr-only")) == ["3 letters, flowing, leads to Junction 1."]
   expect tab.texts(css("#signs-4 > .sr-only")) == ["9 letters, dry, leads to the sea."]
+}
+
+test "a dry junction shows what's missing and what's left over, until it flows" {
+  tab = open_tab("/?river=11")
+  tab.type("Spring 2", "tie")
+  tab.type("Junction 1", "towel")
+  expect tab.texts(css("#pool-2 .notes p")) == ["missing O", "left over I"]
+  tab.type("Spring 2", "toe")
+  expect tab.count(css("#pool-2.wet")) == 1 and tab.count(css("#pool-2 .notes")) == 0
+}
+
+test "a pool keeps only letters, and only as many as fit" {
+  tab = open_tab("/?river=11")
+  tab.type("Spring 2", "T 0-o,ES")
+  expect tab.value("Spring 2") == "toe"
+  expect tab.texts(css("#pool-1 .tile")) == ["T", "O", "E"]
+}
+
+test "marks stay on the screen, and cover no letter or note" {
+  set_time_limit(120s)
+  (width, height) = each((320, 900), (1280, 800))
+  tab = open_phone("/?day=2027-01-10", width, height)
+  for (at, word) in [(0, "pile"), (2, "slope"), (3, "hi"), (5, "jumpy")] {
+    tab.type(css("#field-{at}"), word)
+  }
+
+  tab.tap("Check")
+  wait(1s)
+  expect tab.count(css(".mark")) == 4 and are_in_window(tab, ".mark", width, height)
+  expect are_apart(tab, ".mark", ".tile, .sandbar, .notes p")
 }

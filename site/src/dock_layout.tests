@@ -1,10 +1,11 @@
-// Pressing one spot of the dock again and again, as a player does who wants several hints.
+// Where the dock puts things. It has to fit the window, and keep still under a player who presses
+// one spot again and again for several hints.
 import random
 import test_tabs { BoundingBox, BrowserTab, css, open_tab, wait }
 import ./atlas
-import ./measuring { open_phone, overlap }
-import ./playing { first_free_letter, solve_picnic_forks }
-import ./reading { words_shown }
+import ./measuring { are_apart, are_in_window, open_phone, overlap, scroll }
+import ./playing { fill, first_free_letter, solve_picnic_forks }
+import ./reading { dead_ends_shown, other_words_shown, words_shown }
 
 with test_tabs
 
@@ -114,11 +115,70 @@ test "a tap too many at either edge of Hint leaves the river finished" {
   }
 }
 
-test "one Enter too many on Hint leaves the river finished too" {
-  tab = open_tab("/?river=1")
-  tab.type("Junction 1", "pirat")
-  tab.press_in("Hint", "enter")
-  tab.press("enter")
-  expect tab.address() == "/?river=1" and words_shown(tab) == ["TEA", "RIP", "PIRATE"]
-  expect tab.is_focused("Next river")
+test "a long list of dead ends keeps to one line, which has the newest" {
+  set_time_limit(120s)
+  tab = open_phone("/?river=14", 360, 640)
+  for word in ["birthday", "mountain", "umbrella", "sandwich"] {
+    tab.type("Junction 2", word)
+    tab.tap("Check")
+  }
+
+  line = tab.bounding_box(css("#dead-ends"))
+  words = tab.bounding_boxes(css("#dead-ends s"))
+  expect line.height < 20.0 and words.map(word => overlap(word, line)) == [true, true, false, false]
+  expect dead_ends_shown(tab)[..2] == ["SANDWICH", "UMBRELLA"]
+}
+
+// The pool's tiles are between the window's top and the dock. In a finished river it may have no
+// ring.
+fn shows_pool(tab: BrowserTab, at: Int) -> Bool {
+  tiles = tab.bounding_box(css("#pool-{at} .tiles"))
+  tiles.y >= 0.0 and tiles.y + tiles.height <= tab.bounding_box(css("footer")).y
+}
+
+// Leaves river 15 with just its last pool to fill.
+fn open_cats_paw(width: Int, height: Int) -> BrowserTab {
+  tab = open_phone("/?river=15", width, height)
+  fill(tab, [("Spring 3", "one"), ("Junction 1", "ocean")])
+  tab
+}
+
+test "on a phone, the other words and the buttons are in view, below the pool that was just filled" {
+  set_time_limit(120s)
+  (width, height) = each((360, 640), (844, 390))
+  tab = open_cats_paw(width, height)
+  tab.type("Junction 2", "coastlin")
+  scroll(tab, -2000.0)
+  tab.tap(css(".letter:enabled"))
+  wait(1s)
+  expect other_words_shown(tab)
+    == "Instead of COASTLINE: SPECIALTY, ATHLETICS, CONTRAILS, PARTICLES, SECTIONAL, SIMULCAST and 1 more."
+  expect are_in_window(tab, "#other-words, footer button", width, height) and shows_pool(tab, 4)
+  expect are_apart(tab, "#other-words", "#advice, #score, footer button")
+  expect not tab.overflows_horizontally(css("html"))
+  tab.tap("Spring 1")
+  expect other_words_shown(tab) == "Pick one of your own words to see what else could go there."
+  tab.tap("Next river")
+  expect other_words_shown(tab) == ""
+}
+
+test "the arrow keys don't leave a pool under the other words" {
+  set_time_limit(120s)
+  (width, height) = each((360, 640), (320, 568), (844, 390))
+  tab = open_cats_paw(width, height)
+  tab.type("Junction 2", "coastline")
+  wait(1s)
+  for at in 0..5 {
+    scroll(tab, -2000.0)
+    tab.press("right")
+    wait(1s)
+    expect shows_pool(tab, at)
+  }
+}
+
+test "the other words don't make a page scroll that fitted a large window" {
+  set_time_limit(120s)
+  tab = open_cats_paw(1280, 800)
+  tab.type("Junction 2", "coastline")
+  expect other_words_shown(tab) != "" and tab.bounding_box(css(".page")).height == 800.0
 }
