@@ -1,9 +1,7 @@
 import ./dictionary
-import ./helpers { attempt_of }
+import ./helpers { attempt_of, operation }
 import ./making { Grade }
 import ./solutions { all_solutions, sample_rivers, stages_of }
-
-const operation = "OPERATION-s(pirate(TEA rip) soon)"
 
 fn offered(attempt: Attempt, at: Size) -> Text {
   match offer(attempt, at) {

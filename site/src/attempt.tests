@@ -1,6 +1,4 @@
-import ./helpers { attempt_of }
-
-const operation = "OPERATION-s(pirate(TEA rip) soon)"
+import ./helpers { attempt_of, operation }
 
 fn wet_pools(attempt: Attempt) -> List<Bool> {
   List.filled_by(attempt.words.size, at => attempt.is_wet(at))

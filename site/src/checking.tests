@@ -1,7 +1,7 @@
 import random
-import ./helpers { attempt_of, river_of }
-import ./ranking { count_rare, keep_best, more_rivers, muddle }
-import ./solutions { all_solutions, sample_rivers }
+import ./helpers { attempt_of }
+import ./plain_ranking { fair_marks }
+import ./solutions { all_solutions, muddle, rivers_to_rank }
 
 const meadow = "MEADOW(dam owe)"
 
@@ -35,32 +35,10 @@ test "a mark goes with its word, a clash goes with a word on course, and neither
   expect labels(verdict.after(attempt_of("MEADOW(mad owe)", ["awe", "owe"]))) == "-, -, -"
 }
 
-// The README's rule 10, by sifting all the solutions. It also says whether a rare word is needed.
-fn fair_marks(attempt: Attempt, solutions: [List<Text>]) -> (List<Mark?>, Bool) {
-  familiar = Set.of(dictionary.familiar_words())
-  var best: List<List<Text>> = solutions
-  keep_best(edit best, words => ranking.count_kept(words, attempt))
-  keep_best(edit best, words => Int(count_rare(words, attempt, familiar) == 0))
-  for at, entered in attempt.words { keep_best(edit best, words => Int(words[at] == entered)) }
-  var marks = List<Mark?>()
-  for at, word in attempt.words {
-    pool = attempt.river.pools[at]
-    if pool.is_fixed or word.size < pool.size() or not dictionary.is_word(word) {
-      marks.push(none)
-    } else if not solutions.any(words => words[at] == word) {
-      marks.push(Mark.dead_end)
-    } else {
-      marks.push(if best[0][at] == word { Mark.on_course } else { Mark.clash })
-    }
-  }
-
-  (marks, count_rare(best[0], attempt, familiar) > 0)
-}
-
 test "the marks are those that the plain solver gives" (seed: u16) {
   set_time_limit(180s)
   var rng = random.new(seed)
-  rivers = sample_rivers() + more_rivers.map(text => river_of(text))
+  rivers = rivers_to_rank()
   river = rivers[rng.below(rivers.size)]
   solutions = all_solutions(river)
   familiar = dictionary.familiar_words()

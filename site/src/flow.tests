@@ -1,6 +1,4 @@
-import ./helpers { attempt_of }
-
-const operation = "OPERATION-s(pirate(TEA rip) soon)"
+import ./helpers { attempt_of, operation }
 
 fn run(edit flow: Flow, attempt: Attempt, tenths: Int) {
   for _ in 0..tenths { flow.advance(attempt, 0.1) }

@@ -1,6 +1,10 @@
+// Helpers that make rivers and attempts, for tests of the rules.
 import ./attempt { Attempt }
 import ./notation
 import ./river { River }
+
+// The smallest kind of river with two junctions. It has a sandbar too.
+pub const operation = "OPERATION-s(pirate(TEA rip) soon)"
 
 pub fn river_of(text: Str) -> River { notation.read(text) else panic("{text} isn't a river") }
 

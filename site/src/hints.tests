@@ -1,7 +1,8 @@
 import random
 import ./helpers { attempt_of }
 import ./making { Grade }
-import ./solutions { all_solutions, sample_rivers, stages_of }
+import ./plain_ranking { fair_hints, goals }
+import ./solutions { all_solutions, muddle, rivers_to_rank, sample_rivers, stages_of }
 
 test "a hint adds one letter to what's right so far" {
   expect hint(attempt_of("pirate(TEA RIP)"), 2) == Hint { at: 2, start: "p" }
@@ -147,4 +148,29 @@ test "from any muddle, hints alone reach the sea" (grade: Grade, seed: u8) {
   }
 
   expect attempt.reaches_sea()
+}
+
+test "a hint leads to one of the best solutions, and hints alone lose no more words than it does" (
+  seed: u16,
+) {
+  set_time_limit(180s)
+  var rng = random.new(seed)
+  familiar = Set.of(dictionary.familiar_words())
+  rivers = rivers_to_rank()
+  river = rivers[rng.below(rivers.size)]
+  solutions = all_solutions(river)
+  for _ in 0..3 {
+    begun = muddle(river, solutions, edit rng)
+    var attempt = copy begun
+    for _ in 0..river.pools.sum(pool => pool.size()) {
+      selected = rng.below(river.pools.size)
+      found = hint(attempt, selected) else break
+      expect fair_hints(attempt, goals(attempt, solutions, familiar), selected).has(found)
+      attempt.enter(found.at, found.start)
+    }
+
+    expect attempt.reaches_sea()
+    expect plain_ranking.count_kept(attempt.words, begun)
+      == plain_ranking.count_kept(goals(begun, solutions, familiar)[0], begun)
+  }
 }

@@ -1,5 +1,6 @@
 // A slow, plain solver to check the game against. It reads the word list for itself, and shares no
 // code with the lookup, the rules, the advice or the hints.
+import random { Rng }
 import ./atlas
 import ./attempt { Attempt }
 import ./helpers { river_of }
@@ -11,6 +12,19 @@ const word_list: Str = embed "words/accepted.txt"
 pub fn sample_rivers() -> List<River> {
   loose = ["pirate(TEA rip)", "taper-i(tea RIP)", "OPERATION-s(pirate(TEA rip) soon)"]
   atlas.entries.map(entry => copy entry.river) + loose.map(text => river_of(text))
+}
+
+// Two rivers of the day, and some that have an offensive word among their solutions.
+const more_rivers: List<Text> = [
+  "HOSPITABLE(slope-e(peel SO) habit(hi TAB))",
+  "PERSPIRATION(repair-o(RIPE oar) piston(sin TOP))",
+  "ATTIRE(tie art)",
+  "ASSERT-e(sea rest)",
+  "ASSETS-e(sees sat)",
+]
+
+pub fn rivers_to_rank() -> List<River> {
+  sample_rivers() + more_rivers.map(text => river_of(text))
 }
 
 // Each way to fill a pool and all those upstream of it, filed under that pool's letters in order.
@@ -74,6 +88,19 @@ pub fn stages_of(river: River, solution: [Text]) -> List<Attempt> {
   }
 
   stages
+}
+
+// Fills a river from two of its solutions, with some words cut short or mistyped.
+pub fn muddle(river: River, solutions: [List<Text>], edit rng: Rng) -> Attempt {
+  sources = [solutions[rng.below(solutions.size)], solutions[rng.below(solutions.size)]]
+  var attempt = Attempt(river)
+  for at in 0..river.pools.size {
+    word = sources[rng.below(2)][at]
+    start = word[..rng.below(word.size)]
+    attempt.enter(at, [Text(word), word, word, "", start, "{start}t"][rng.below(6)])
+  }
+
+  attempt
 }
 
 test "the solver finds just the words that finish a river" {

@@ -1,14 +1,12 @@
-// Checks hints against the README's order of solutions, by sifting all that the plain solver finds.
-import random { Rng }
+// A slow, plain model of README.md's rules for hints and for Check, which sifts all that the plain
+// solver finds. It shares no code with the game's own ranking, or one slip could change both.
 import ./attempt { Attempt }
+import ./checking { Mark }
 import ./dictionary
-import ./helpers { river_of }
-import ./hints { Hint, hint }
-import ./river { River }
-import ./solutions { all_solutions, sample_rivers }
+import ./hints { Hint }
 
 // Leaves the solutions that score highest.
-pub fn keep_best(edit solutions: List<List<Text>>, score: fn([Text]) -> Int) {
+fn keep_best(edit solutions: List<List<Text>>, score: fn([Text]) -> Int) {
   best = solutions.map(words => score(words)).max()
   solutions.retain(words => score(words) == best)
 }
@@ -31,7 +29,7 @@ fn brought_in(words: [Text], attempt: Attempt) -> List<Text> {
   brought
 }
 
-pub fn count_rare(words: [Text], attempt: Attempt, familiar: Set<Text>) -> Int {
+fn count_rare(words: [Text], attempt: Attempt, familiar: Set<Text>) -> Int {
   brought_in(words, attempt).count(word => not familiar.has(word))
 }
 
@@ -40,7 +38,7 @@ fn shared_start(word: Str, entered: Str) -> Size {
 }
 
 // Returns the solutions that a hint may lead to, whichever pool is selected.
-fn goals(
+pub fn goals(
   attempt: Attempt,
   take solutions: List<List<Text>>,
   familiar: Set<Text>,
@@ -61,7 +59,7 @@ fn goals(
   solutions
 }
 
-fn fair_hints(attempt: Attempt, take goals: List<List<Text>>, selected: Size) -> List<Hint> {
+pub fn fair_hints(attempt: Attempt, take goals: List<List<Text>>, selected: Size) -> List<Hint> {
   count = attempt.words.size
   order = List.filled_by(count, step => (selected + step) % count)
   at = order.first_where(it => goals[0][it] != attempt.words[it]) else return []
@@ -70,49 +68,24 @@ fn fair_hints(attempt: Attempt, take goals: List<List<Text>>, selected: Size) ->
   goals.map(words => Hint { at, start: words[at][..shared_start(words[at], entered) + 1] })
 }
 
-// Fills a river from two of its solutions, with some words cut short or mistyped.
-pub fn muddle(river: River, solutions: [List<Text>], edit rng: Rng) -> Attempt {
-  sources = [solutions[rng.below(solutions.size)], solutions[rng.below(solutions.size)]]
-  var attempt = Attempt(river)
-  for at in 0..river.pools.size {
-    word = sources[rng.below(2)][at]
-    start = word[..rng.below(word.size)]
-    attempt.enter(at, [Text(word), word, word, "", start, "{start}t"][rng.below(6)])
-  }
-
-  attempt
-}
-
-// Two rivers of the day, and some that have an offensive word among their solutions.
-pub const more_rivers: List<Text> = [
-  "HOSPITABLE(slope-e(peel SO) habit(hi TAB))",
-  "PERSPIRATION(repair-o(RIPE oar) piston(sin TOP))",
-  "ATTIRE(tie art)",
-  "ASSERT-e(sea rest)",
-  "ASSETS-e(sees sat)",
-]
-
-test "a hint leads to one of the best solutions, and hints alone lose no more words than it does" (
-  seed: u16,
-) {
-  set_time_limit(180s)
-  var rng = random.new(seed)
+// The README's rule 10, by sifting all the solutions. It also says whether a rare word is needed.
+pub fn fair_marks(attempt: Attempt, solutions: [List<Text>]) -> (List<Mark?>, Bool) {
   familiar = Set.of(dictionary.familiar_words())
-  rivers = sample_rivers() + more_rivers.map(text => river_of(text))
-  river = rivers[rng.below(rivers.size)]
-  solutions = all_solutions(river)
-  for _ in 0..3 {
-    begun = muddle(river, solutions, edit rng)
-    var attempt = copy begun
-    for _ in 0..river.pools.sum(pool => pool.size()) {
-      selected = rng.below(river.pools.size)
-      found = hint(attempt, selected) else break
-      expect fair_hints(attempt, goals(attempt, solutions, familiar), selected).has(found)
-      attempt.enter(found.at, found.start)
+  var best: List<List<Text>> = solutions
+  keep_best(edit best, words => count_kept(words, attempt))
+  keep_best(edit best, words => Int(count_rare(words, attempt, familiar) == 0))
+  for at, entered in attempt.words { keep_best(edit best, words => Int(words[at] == entered)) }
+  var marks = List<Mark?>()
+  for at, word in attempt.words {
+    pool = attempt.river.pools[at]
+    if pool.is_fixed or word.size < pool.size() or not dictionary.is_word(word) {
+      marks.push(none)
+    } else if not solutions.any(words => words[at] == word) {
+      marks.push(Mark.dead_end)
+    } else {
+      marks.push(if best[0][at] == word { Mark.on_course } else { Mark.clash })
     }
-
-    expect attempt.reaches_sea()
-    expect count_kept(attempt.words, begun)
-      == count_kept(goals(begun, solutions, familiar)[0], begun)
   }
+
+  (marks, count_rare(best[0], attempt, familiar) > 0)
 }
