@@ -1,7 +1,8 @@
 #!/usr/bin/env python3
-# A hint or a check has to come within two seconds in Chromium. This times the built site on the
-# largest rivers that a link can hold, with nothing fixed and words that clash, so that the whole
-# list is searched. A finished river's other words have the same limit, and must slow nothing else.
+# Times the built site in Chromium. A hint, a check and a finished river's other words each have to
+# come within two seconds, and typing or moving to another pool has to seem instant. The rivers are
+# the largest that a link can hold, with nothing fixed and words that clash, so that the whole list
+# is searched.
 import base64, functools, http.server, json, os, re, shutil, subprocess, sys, tempfile, threading
 
 LIMIT_MS = 2000
