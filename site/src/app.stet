@@ -28,11 +28,26 @@ task follow_window {
   }
 }
 
+// A test's browser never refuses to copy, so this port lets a test refuse in its place.
+port Copier {
+  copy_text(text: Str) within forever -> copied | refused
+}
+
+type ClipboardCopier {}
+
+ClipboardCopier is Copier {
+  fn copy_text(self, text: Str) -> Copier.copy_text {
+    if await Clipboard.write(text) { :copied } else { :refused }
+  }
+}
+
+with Copier = ClipboardCopier {}
+
 action share() {
   skip if running
 
   link = "{window.location.origin}{window.location.pathname}{game.trip.address()}"
-  if await Clipboard.write(link) {
+  if await Copier.copy_text(link) is :copied {
     toasts.show("The link to this river is copied, without your words.", kind: :success)
   } else {
     toasts.show("This browser wouldn’t copy the link, which is {link}", duration: 0s)

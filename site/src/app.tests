@@ -1,4 +1,5 @@
-import test_tabs { css, open_blank_tab, open_tab }
+import test_tabs { css, open_blank_tab, open_tab, wait }
+import ./measuring { are_in_window, open_phone }
 
 with test_tabs
 
@@ -25,4 +26,26 @@ test "no run of clicks and keys breaks the page" {
   tab = open_tab("/?river=11")
   tab.set_frame_rate(4)
   tab.run_random_steps(50)
+}
+
+type RefusingCopier {}
+
+RefusingCopier is Copier {
+  fn copy_text(self, _text: Str) -> Copier.copy_text { :refused }
+}
+
+test "a link that can't be copied is shown whole until it's closed"
+    with Copier = RefusingCopier {} {
+  set_time_limit(120s)
+  address = "/?map=YmlydGhkYXkoRFJZIGhhYml0KEJBVCBISSkp"
+  tab = open_phone(address, 390, 844)
+  tab.tap("Share this river")
+  wait(15s)
+  [notice] = tab.texts(css(".toast")) else panic("there should be one notice")
+  expect notice.starts_with("This browser wouldn’t copy the link, which is http")
+  expect notice.ends_with("{address} ×")
+  expect are_in_window(tab, ".toast, .toast button", 390, 844)
+  expect not tab.overflows_horizontally(css(".toast"))
+  tab.tap("Dismiss")
+  expect tab.count(css(".toast")) == 0
 }

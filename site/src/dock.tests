@@ -109,3 +109,11 @@ test "the tray doesn't spell a removed slur, on opening or in 500 shuffles" {
     expect tray_shown(tab) != slur and tray_shown(tab).bytes.sorted() == letters.bytes
   }
 }
+
+test "a pool that any letters could suit has no tray, and asks for a word" {
+  tab = open_tab("/?map=cGlyYXRlKFRFQSByaXAp")
+  expect tab.texts(css("h2")) == ["Sponge Run"]
+  tab.click("Spring 2")
+  expect tab.count(css("#tray")) == 0
+  expect advice_shown(tab) == "Think of a word of 3 letters that will suit the streams around it."
+}

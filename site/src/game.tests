@@ -213,3 +213,21 @@ test "after the last unfinished river of the atlas comes an uncharted one" {
   tab.click("Next river")
   expect tab.address().starts_with("/?map=") and words_shown(tab).size == 7
 }
+
+test "Undo skips a pool where a hint has put a letter, unless that starts the old word" {
+  (word, after_undo) = each(("woe", "D"), ("dam", "DAM"))
+  tab = open_tab("/?river=3")
+  tab.type("Spring 1", word)
+  for button in ["Start over", "Hint"] { tab.click(button) }
+  expect words_shown(tab)[0] == "D"
+  tab.click("Undo")
+  expect words_shown(tab)[0] == after_undo
+}
+
+test "in an address, a river's number outranks a day, even if it's a bad one" {
+  tab = open_tab("/?day=2027-01-10&river=3")
+  expect tab.texts(css("h2")) == ["3. Two Springs"] and tab.count(css("header [role=alert]")) == 0
+  tab.visit("/?day=2027-01-10&river=99")
+  expect tab.texts(css("h2")) == ["1. Plughole Brook"]
+  expect tab.has_text(css("header [role=alert]"), "That link doesn’t lead to a river")
+}

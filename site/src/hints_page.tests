@@ -141,3 +141,14 @@ test "on a phone, a hint's notice is in view, and doesn't cover the selected poo
     expect not tab.is_visible(notice)
   }
 }
+
+test "a hint's notice is in the dock if the window is under 640 wide or 500 high" {
+  (width, height, place) = each((639, 800, "#advice"), (800, 499, "#advice"), (640, 500, ".toast"))
+  notice = "The hint found no way to the sea with MOON."
+  tab = open_tab("/?river=2")
+  tab.resize(width, height)
+  tab.type("Spring 2", "moon")
+  tab.click("Hint")
+  expect (advice_shown(tab) == notice) == (place == "#advice")
+  expect tab.texts(css(".toast")) == if place == ".toast" { ["{notice} ×"] } else { [] }
+}

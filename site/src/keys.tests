@@ -233,3 +233,33 @@ test "keys pressed while the help is open don't reach the river" {
   tab.press("t")
   expect tab.value("Junction 1") == "t"
 }
+
+test "Up stops at a spring and Down at the mouth, while Left and Right go round" {
+  tab = open_tab("/?river=11")
+  tab.click("Spring 1")
+  for (key, pool) in [
+    ("up", "Spring 1"), ("left", "Junction 3"), ("down", "Junction 3"), ("up", "Junction 1"),
+    ("up", "Spring 1"), ("left", "Junction 3"), ("right", "Spring 1"),
+  ] {
+    tab.press(key)
+    expect selected_pool(tab) == pool
+  }
+}
+
+test "Home leaves the caret at the end of the word" {
+  tab = open_tab("/?river=1")
+  press_each(tab, "p i r home a t e")
+  expect words_shown(tab)[2] == "PIRATE" and advice_shown(tab) == "The river has reached the sea!"
+}
+
+test "Enter presses a clicked button again while it has the focus" {
+  tab = open_tab("/?river=1")
+  tab.click("Hint")
+  tab.press("enter")
+  expect words_shown(tab)[2] == "PI"
+  tab.visit("/?river=11")
+  press_each(tab, "t o e")
+  tab.click("Take back a letter")
+  tab.press("enter")
+  expect words_shown(tab)[1] == "T" and is_selected(tab, "Spring 2")
+}
