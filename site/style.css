@@ -46,7 +46,8 @@ body { margin: 0; background: var(--sky); }
 /* A long link would widen them all, and take Undo off the screen. */
 .toast { overflow-wrap: anywhere; }
 
-/* Where there's room they stand side by side, so that they hide little of the map. */
+/* Where there's room they stand side by side, so that they hide little of the map. The sizes here
+   and below are phone_width and sideways_height in src/sizes.stet. */
 @media (width >= 640px) or (height < 500px) {
   .toasts:popover-open {
     display: flex;

@@ -25,6 +25,7 @@ nav { grid-area: buttons; display: flex; justify-content: end; gap: 6px; }
 nav button { background: #ffffffa8; color: inherit; }
 nav button:hover { background: #fff; }
 
+/* This is wide_heading_width in sizes.stet, whose bars_height allows for the heading. */
 @media (width < 900px) {
   header { grid-template: "title buttons" "heading heading" / 1fr auto; column-gap: 4px; padding: 8px 10px 4px; }
   h1 { font-size: 1rem; }
@@ -40,7 +41,8 @@ nav button:hover { background: #fff; }
   h1 span { display: inline; }
 }
 
-/* On a phone held sideways the heading scrolls away as the river opens, but this has to be seen. */
+/* On a phone held sideways the heading scrolls away as the river opens, but this has to be seen.
+   The height is sideways_height in sizes.stet. */
 @media (height < 500px) {
   header:has([role="alert"]) { padding-top: 2rem; }
   [role="alert"] { position: fixed; inset: 0 0 auto; padding: 3px 10px; background: var(--sky); }

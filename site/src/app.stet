@@ -9,6 +9,7 @@ import ./game
 import ./help { Help }
 import ./keys
 import ./map { RiverMap }
+import ./sizes
 
 // The built page works from any folder of a site.
 const config = site.Config { base: "./" }
@@ -17,9 +18,6 @@ const config = site.Config { base: "./" }
 claim never uses Storage.set except [game.enter, game.check, game.take_hint, game.start_over]
 
 var window_size = Window.size()
-
-// This is about what the heading and the dock take, which is more where they have to wrap.
-live bars_height = if @window_size.0 < 900 { 276 } else { 192 }
 
 task follow_window {
   loop {
@@ -94,7 +92,7 @@ view Page() {
         key={game.river_key}
         attempt={game.attempt}
         width={F64(@window_size.0)}
-        height={F64(@window_size.1 - @bars_height)}
+        height={F64(sizes.map_height(@window_size))}
       />
     </main>
     <Dock/>

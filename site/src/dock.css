@@ -106,6 +106,7 @@ button.letter {
 button.letter:hover:enabled { background: var(--sandbar); }
 button.letter:disabled { opacity: 0.25; }
 
+/* This is phone_width in sizes.stet. */
 @media (width < 640px) {
   footer { min-height: 158px; }
   #advice { font-size: 0.95rem; }

@@ -10,6 +10,7 @@ import ./hints
 import ./logbook { Logbook }
 import ./making { Grade }
 import ./notation
+import ./sizes
 import ./trip { Trip, from_query }
 
 live saved = storage.slot("logbook", Logbook())
@@ -123,8 +124,7 @@ pub fn take_hint() {
   text = notice else return
 
   // A phone has no room for a toast that keeps clear of the selected pool.
-  (width, height) = Window.size()
-  if (width < 640 or height < 500) and not @attempt.reaches_sea() {
+  if sizes.is_phone(Window.size()) and not @attempt.reaches_sea() {
     say(text)
   } else {
     toasts.show(text)

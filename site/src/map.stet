@@ -9,6 +9,7 @@ import ./game
 import ./layout { Layout }
 import ./pool { PoolTiles }
 import ./scenery { Beach, Land, Sea }
+import ./sizes
 import ./sources { Sources }
 
 // Give this a key for each river, so that its water starts afresh.
@@ -17,7 +18,9 @@ pub view RiverMap(attempt: Attempt, width: F64, height: F64) {
   live plan = layout.arrange(@river, width, height)
   var flow = Flow(@river, sources.springs(@river, @plan)[0])
   live has_arrived = @flow.levels[@river.mouth()] == 1.0
-  live is_all_in_view = width >= roomy_width and @plan.height <= height
+
+  // Knowing this without measuring lets most tests do without Chromium.
+  live is_all_in_view = width >= F64(sizes.roomy_width) and @plan.height <= height
 
   // The box of the notices on top of the dock, while one of them offers to undo Start over.
   live has_notices = game.start_over.running and not @is_all_in_view
@@ -88,11 +91,6 @@ pub view RiverMap(attempt: Attempt, width: F64, height: F64) {
     for at, spot in @plan.spots key at { <PoolTiles attempt={attempt} at={at} spot={spot}/> }
   </div>
 }
-
-// From this width up, the heading and the dock keep to their usual heights, so a map that's no
-// taller than it was asked to be is all in view, and the notices fit side by side below its last
-// pool. Not measuring it lets most tests do without Chromium.
-const roomy_width = 1100.0
 
 // This leaves room for the ring around a pool.
 const clearance = 8.0
