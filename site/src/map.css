@@ -1,11 +1,4 @@
-/* The sea is deeper under the notices, so that even the last pool can be scrolled clear of them. */
-.map {
-  position: relative;
-  box-sizing: content-box;
-  border-bottom: var(--notices-height) solid var(--sea);
-  overflow-x: clip;
-}
-
+.map { position: relative; overflow-x: clip; }
 .map > svg { position: absolute; inset: 0; width: 100%; height: 100%; max-width: none; }
 
 /* The sun and the clouds may rise behind the page's heading. */

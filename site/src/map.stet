@@ -1,31 +1,22 @@
 // The map: streams drawn in SVG, with the pools' tiles laid over them in HTML.
-import browser
-import page { Rect }
 import ./attempt { Attempt }
 import ./duck { Duck }
 import ./finale { Rainbow, Whale }
 import ./flow { Flow }
-import ./game
 import ./layout { Layout }
 import ./pool { PoolTiles }
 import ./scenery { Beach, Land, Sea }
+import ./scrolling { KeepSelectionInView }
 import ./sizes
 import ./sources { Sources }
 
-// Give this a key for each river, so that its water starts afresh.
+// Give this a key for each river, so that its water and its scrolling start afresh.
 pub view RiverMap(attempt: Attempt, width: F64, height: F64) {
   live river = attempt.river
   live plan = layout.arrange(@river, width, height)
   var flow = Flow(@river, sources.springs(@river, @plan)[0])
   live has_arrived = @flow.levels[@river.mouth()] == 1.0
-
-  // Knowing this without measuring lets most tests do without Chromium.
   live is_all_in_view = width >= F64(sizes.roomy_width) and @plan.height <= height
-
-  // The box of the notices on top of the dock, while one of them offers to undo Start over.
-  live has_notices = game.start_over.running and not @is_all_in_view
-  var last_measured: Rect? = none
-  live notices: Rect? = if @has_notices { @last_measured } else { none }
 
   task run_water {
     run while not @flow.is_still(attempt)
@@ -40,35 +31,9 @@ pub view RiverMap(attempt: Attempt, width: F64, height: F64) {
     }
   }
 
-  task follow_moves {
-    restart on game.move_count
-
-    if @is_all_in_view { return }
-
-    // By the next frame the move is drawn, and Back has restored the old scroll position.
-    _ = await Window.next_frame()
-    bring_into_view(game.selected)
-  }
-
-  task measure_notices {
-    run while @has_notices
-
-    await page.watch_rect(".toasts", box => @last_measured = box)
-  }
-
-  // A notice may come over the selected pool, or the keys may select one that's under a notice.
-  task dodge_notices {
-    restart on @notices, game.selected
-
-    covered = @notices else return
-    _ = await Window.next_frame()
-    if is_under(game.selected, covered) { bring_into_view(game.selected) }
-  }
-
   <div
     class="map"
     style.height="{@plan.height}px"
-    style.--notices-height="{@notices?.height else 0.0}px"
     style.--tile-width="{@plan.tile_width}px"
     style.--tile-height="{@plan.tile_height}px"
   >
@@ -90,36 +55,7 @@ pub view RiverMap(attempt: Attempt, width: F64, height: F64) {
     </svg>
     for at, spot in @plan.spots key at { <PoolTiles attempt={attempt} at={at} spot={spot}/> }
   </div>
-}
-
-// This leaves room for the ring around a pool.
-const clearance = 8.0
-
-// Scrolls just far enough to show a pool and its signs above the dock, which covers the bottom of
-// the window, and above Start over's notice. If there isn't room for them all, the top of them is
-// shown.
-fn bring_into_view(at: Size) {
-  in_the_way = if game.start_over.running { ".toasts" } else { "footer" }
-  (some(tiles), some(cover)) = (page.rect("#pool-{at}"), page.rect(in_the_way)) else return
-  highest = page.rect("#pool-{at} .sandbar") else page.rect("#pool-{at} .mark") else tiles
-  lowest = page.rect("#pool-{at} .notes") else tiles
-  hidden = max(lowest.y + lowest.height + clearance - cover.y, 0.0)
-  distance = min(hidden, highest.y - clearance - banner_height())
-  if distance != 0.0 { window.scroll_by(0.0, distance) }
-}
-
-fn is_under(at: Size, notices: Rect) -> Bool {
-  [".tiles", ".sandbar", ".mark", ".missing", ".left-over"].any(
-    part => page.rect("#pool-{at} {part}") is some(box) and box.overlaps(notices)
-  )
-}
-
-// In a short window, a bad link's message is pinned over the top of the map.
-fn banner_height() -> F64 {
-  match page.rect("header [role=alert]") {
-    some(message) if message.y == 0.0 => message.height
-    else => 0.0
-  }
+  <KeepSelectionInView is_all_in_view={@is_all_in_view}/>
 }
 
 // The bank is the same shape as the bed, drawn first and a little larger.
