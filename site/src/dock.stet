@@ -31,7 +31,7 @@ pub view Dock() {
     </p>
     <div class="controls">
       if @is_finished { <Ending/> } else { <Tray attempt={game.attempt} at={game.selected}/> }
-      <div class="tools anchored">
+      <div class="tools steady">
         if not @is_finished {
           <button disabled={not game.can_check} on.click={game.check()}>
             <Icon name={icons.search_check}/>"Check"
