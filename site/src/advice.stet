@@ -5,6 +5,7 @@ import ./checking { Mark }
 import ./dictionary { has_word_within, is_offensive, is_word }
 import ./letters { can_spell, is_alphabetical, is_within, sizes_follow_counts, without }
 import ./river { drains_into, is_solution, streams_are_apart }
+import ./rounds { round_from }
 
 part proofs/advice
 
@@ -204,8 +205,7 @@ fn prompt(attempt: Attempt, at: Size) -> Text {
 // Returns the next pool after `at` that's waiting for a word, going round to the first again. If
 // they all have one, it's simply the next that isn't fixed.
 pub fn next_pool(attempt: Attempt, at: Size) -> Size {
-  count = attempt.words.size
-  others = List.filled_by(count, step => (at + 1 + step) % count)
+  others = round_from(at + 1, attempt.words.size)
   others.first_where(other => not attempt.holds_word(other))
     else others.first_where(other => not attempt.river.pools[other].is_fixed)
     else at

@@ -4,6 +4,7 @@ import ./attempt { Attempt, count_kept, flows, is_kept }
 import ./dictionary { is_familiar, is_offensive, is_word }
 import ./merit { Judge, shared_start }
 import ./river { River, is_solution }
+import ./rounds { round_from }
 import ./search { Way, all_fit, fits, is_among }
 
 part proofs/hints
@@ -16,8 +17,8 @@ pub data Hint { at: Size, start: Text }
 pub fn Hint.notice(self, attempt: Attempt) -> Text? {
   if not attempt.holds_word(@at) { return none }
   word = attempt.words[@at].upper_ascii()
-  for other, pool in attempt.river.pools {
-    if other != @at and not pool.is_fixed and attempt.holds_word(other) {
+  for other in 0..attempt.words.size {
+    if other != @at and attempt.holds_own_word(other) {
       return "The hint found no way to the sea with both {word} and your other words."
     }
   }
@@ -97,8 +98,7 @@ pub fn hint(attempt: Attempt, selected: Size) -> Hint? {
     keeping_all_is_most(words, goal, attempt)
   }
 
-  for step in 0..attempt.words.size {
-    at = (selected + step) % attempt.words.size
+  for at in round_from(selected, attempt.words.size) {
     if attempt.words[at] == goal[at] { continue }
     return Hint { at, start: goal[at][..shared_start(attempt.words[at], goal[at]) + 1] }
   }

@@ -10,6 +10,7 @@ import ./notation { is_same_puzzle, written }
 import ./promises { solutions_are_what_win }
 import ./prospects { can_win, winning_words }
 import ./river { River, is_solution }
+import ./rounds { round_from }
 
 // `has_reached_sea` stays true once it's been earned, whatever happens to the words.
 pub data Progress {
@@ -77,6 +78,12 @@ pub fn Logbook.progress(self, river: River) -> Progress {
   }
 
   @rivers.get(notation.write(river)) else Progress {}
+}
+
+// A river's progress, to change, which starts blank. This isn't a method, since one that lent out
+// its progress would break the Logbook's claims.
+fn progress_in(edit rivers: Map<Text, Progress>, river: River) -> edit Progress {
+  rivers.get_or_insert(notation.write(river), Progress {})
 }
 
 // Saved words are entered as if they'd just been typed, since anyone may have edited them.
@@ -147,7 +154,7 @@ pub fn Logbook.take_hint(edit self, river: River, hint: Hint) {
   entry = DeadEnd { at: hint.at, word: attempt.words[hint.at] }
   is_dead = attempt.holds_own_word(hint.at) and not winning_words(river)[hint.at].has(entry.word)
   @enter(river, hint.at, hint.start)
-  edit progress = @rivers.get_or_insert(notation.write(river), Progress {})
+  edit progress = progress_in(edit @rivers, river)
   progress.hints += 1
   if is_dead { list_first(edit progress.dead_ends, entry) }
 }
@@ -169,7 +176,7 @@ pub fn Logbook.record_check(edit self, verdict: Verdict) {
 
   claim if are_dead(before.dead_ends, river) { are_dead(@progress(river).dead_ends, river) }
 
-  edit progress = @rivers.get_or_insert(notation.write(verdict.attempt.river), Progress {})
+  edit progress = progress_in(edit @rivers, verdict.attempt.river)
   progress.checks += 1
   for entry in verdict.dead_ends() { list_first(edit progress.dead_ends, entry) }
 }
@@ -185,7 +192,7 @@ pub fn Logbook.drain(edit self, river: River) -> Progress {
   claim result == old @progress(river)
   claim @progress(river) == Progress { has_reached_sea: result.has_reached_sea }
 
-  edit progress = @rivers.get_or_insert(notation.write(river), Progress {})
+  edit progress = progress_in(edit @rivers, river)
   replace(edit progress, Progress { has_reached_sea: progress.has_reached_sea })
 }
 
@@ -213,7 +220,7 @@ pub fn Logbook.restore(edit self, river: River, drained: Progress) {
     if at < river.pools.size and word.starts_with(attempt.words[at]) { attempt.enter(at, word) }
   }
 
-  edit progress = @rivers.get_or_insert(notation.write(river), Progress {})
+  edit progress = progress_in(edit @rivers, river)
   progress.hints += drained.hints
   progress.checks += drained.checks
   older = drained.dead_ends.filter(entry => not progress.dead_ends.has(entry))
@@ -231,7 +238,7 @@ fn Logbook.record(edit self, attempt: Attempt) {
   claim @progress(attempt.river).has_reached_sea
     == (old @progress(attempt.river).has_reached_sea or attempt.reaches_sea())
 
-  edit progress = @rivers.get_or_insert(notation.write(attempt.river), Progress {})
+  edit progress = progress_in(edit @rivers, attempt.river)
   progress.words = attempt.words
   proof solutions_are_what_win(attempt)
   if attempt.reaches_sea() { progress.has_reached_sea = true }
@@ -239,7 +246,6 @@ fn Logbook.record(edit self, attempt: Attempt) {
 
 // Returns the first river of the atlas that's unfinished, looking from `start` and round again.
 pub fn Logbook.next_unfinished(self, start: Size = 0) -> Size? {
-  count = atlas.entries.size
-  order = List.filled_by(count, step => (start + step) % count)
+  order = round_from(start, atlas.entries.size)
   try order.first_where(index => not @progress(atlas.entries[index].river).has_reached_sea)
 }

@@ -1,5 +1,6 @@
 // How well a solution suits what the player has entered.
 import ./attempt { Attempt }
+import ./rounds { round_from }
 
 // A solution's merit is the sum of its words'. Each field only breaks ties in those before it.
 pub data Merit {
@@ -52,8 +53,7 @@ pub fn Judge.new(attempt: Attempt, selected: Size, familiar: [Text]) -> Judge {
 
   count = attempt.words.size
   var letter_worth = List.filled(count, 0), worth = 1
-  for step in reverse 0..count {
-    at = (selected + step) % count
+  for at in reverse round_from(selected, count) {
     letter_worth[at] = worth
     worth *= attempt.words[at].size + 1
   }
