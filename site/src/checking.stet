@@ -1,14 +1,11 @@
 // Check: which of the player's words can reach the sea, and how long each answer stays true.
 import json { Json }
-import ./attempt { Attempt, count_kept, flows }
-import ./dictionary { is_familiar }
-import ./hints { is_brought_in }
+import ./attempt { Attempt, flows }
+import ./dictionary
 import ./merit { Judge }
+import ./nearest { Nearest, is_everyday, is_nearest, keeping_more_counts }
 import ./prospects { can_win, winning_words }
 import ./river { River, answers_are_a_solution, is_solution }
-import ./search { all_fit, is_candidate }
-
-part proofs/checking
 
 pub table Mark | label: Str {
   dead_end     | "dead end"
@@ -137,12 +134,6 @@ pub fn Verdict.first_trouble(self) -> Size? {
 // `needs_rare_word` is about the words that are on course.
 pub data Report { verdict: Verdict, needs_rare_word: Bool }
 
-// A solution with no rare word. No offensive word is familiar, so those count as rare.
-pub spec fn is_everyday(words: [Text], attempt: Attempt) -> Bool {
-  is_solution(attempt.river, words)
-    and every at, word in words { is_familiar(word) or not is_brought_in(word, attempt, at) }
-}
-
 pub fn check(attempt: Attempt) -> Report {
   spec marks = result.verdict.marks
   claim result.verdict.attempt == attempt
@@ -152,7 +143,8 @@ pub fn check(attempt: Attempt) -> Report {
   // word only if it has more of them than any that doesn't.
   claim any goal: List<Text> {
     stays_on_course(goal, attempt, marks)
-      and is_best(goal, attempt, result.needs_rare_word)
+      and is_nearest(goal, attempt, :all_solutions)
+      and result.needs_rare_word == not is_everyday(goal, attempt, :all_solutions)
       and every at, mark in marks {
         mark is none or mark == Mark.on_course or goal[at] != attempt.words[at]
       }
@@ -160,7 +152,10 @@ pub fn check(attempt: Attempt) -> Report {
 
   winning = winning_words(attempt.river)
   judge = Judge(attempt, 0, dictionary.familiar_words())
-  (goal, needs_rare_word) = best_course(judge, winning)
+  everyday =
+    List.filled_by(winning.size, at => winning[at].filter(word => not judge.is_rare(at, word)))
+  Nearest { words: goal, needs_rare_word } =
+    nearest.find(judge, :all_solutions, everyday, () => winning)
   found = List.filled_by(goal.size, at => mark_for(attempt, at, goal[at], winning[at]))
   prove every words: List<Text> {
     if stays_on_course(words, attempt, found) {
@@ -171,53 +166,6 @@ pub fn check(attempt: Attempt) -> Report {
   }
 
   Report { verdict: Verdict { attempt, marks: found }, needs_rare_word }
-}
-
-spec fn is_best(goal: [Text], attempt: Attempt, is_rare: Bool) -> Bool {
-  is_solution(attempt.river, goal)
-    and every words: List<Text> {
-      if is_solution(attempt.river, words) {
-        count_kept(words, attempt) <= count_kept(goal, attempt)
-      }
-    }
-    and if is_rare {
-      every words: List<Text> {
-        if is_everyday(words, attempt) { count_kept(words, attempt) < count_kept(goal, attempt) }
-      }
-    } else {
-      is_everyday(goal, attempt)
-    }
-}
-
-// Returns the solution that the words on course are in, and whether it needs a rare word.
-fn best_course(judge: Judge, winning: [List<Text>]) -> (List<Text>, Bool) {
-  spec attempt = judge.attempt
-  proved require all_fit(attempt.river, winning)
-  proved require every words: List<Text> {
-    if is_solution(attempt.river, words) { is_candidate(words, attempt, winning) }
-  }
-
-  proved require every at in 0..winning.size {
-    every word: Text {
-      judge.is_everyday(at, word) == (is_familiar(word) or not is_brought_in(word, attempt, at))
-    }
-  }
-
-  claim is_best(result.0, attempt, result.1)
-
-  usual =
-    List.filled_by(winning.size, at => winning[at].filter(word => judge.is_everyday(at, word)))
-  prove every words: List<Text> {
-    is_everyday(words, attempt) == is_candidate(words, attempt, usual)
-  }
-
-  everyday = search.best_solution(judge, usual) else panic("a river's own answers aren't rare")
-  widest = search.best_solution(judge, winning) else panic("a river's own answers are a solution")
-  if widest.merit.kept > everyday.merit.kept {
-    (widest.words, true)
-  } else {
-    (everyday.words, false)
-  }
 }
 
 fn mark_for(attempt: Attempt, at: Size, goal: Str, winning: [Text]) -> Mark? {

@@ -1,11 +1,11 @@
 // Hints. A river can have many solutions, so a hint leads to one that keeps the player's own words
 // wherever it can.
-import ./attempt { Attempt, count_kept, flows, is_kept }
-import ./dictionary { is_familiar, is_offensive, is_word }
+import ./attempt { Attempt, flows }
+import ./dictionary { is_offensive, is_word }
 import ./merit { Judge, shared_start }
-import ./river { River, is_solution }
+import ./nearest { is_brought_in, is_counted, is_nearest, keeping_all_is_most, keeps_all }
 import ./rounds { round_from }
-import ./search { Way, all_fit, fits, is_among }
+import ./search { fits }
 
 part proofs/hints
 
@@ -26,44 +26,6 @@ pub fn Hint.notice(self, attempt: Attempt) -> Text? {
   "The hint found no way to the sea with {word}."
 }
 
-// The page would be choosing this word, since it's neither the player's nor the river's own.
-pub spec fn is_brought_in(word: Str, attempt: Attempt, at: Int) -> Bool {
-  require 0 <= at < attempt.words.size
-
-  word != attempt.words[at] and word != attempt.river.pools[at].answer
-}
-
-// A solution that brings in no offensive word.
-pub spec fn is_in_reach(words: [Text], attempt: Attempt) -> Bool {
-  is_solution(attempt.river, words) and every at, word in words {
-    not (is_brought_in(word, attempt, at) and is_offensive(word))
-  }
-}
-
-// A solution in reach that brings in no rare word.
-pub spec fn is_everyday(words: [Text], attempt: Attempt) -> Bool {
-  is_in_reach(words, attempt)
-    and every at, word in words { is_familiar(word) or not is_brought_in(word, attempt, at) }
-}
-
-// A solution in reach that keeps as many of the player's words as any does. It needs a rare word
-// only if it keeps more of them than any everyday one.
-pub spec fn is_nearest(goal: [Text], attempt: Attempt) -> Bool {
-  is_in_reach(goal, attempt)
-    and every words: List<Text> {
-      if is_in_reach(words, attempt) { count_kept(words, attempt) <= count_kept(goal, attempt) }
-    }
-    and (is_everyday(goal, attempt) or every words: List<Text> {
-      if is_everyday(words, attempt) { count_kept(words, attempt) < count_kept(goal, attempt) }
-    })
-}
-
-pub spec fn keeps_all(words: [Text], attempt: Attempt) -> Bool {
-  require words.size == attempt.words.size
-
-  every at in 0..words.size { is_kept(words, attempt, at) }
-}
-
 // Helps with the selected pool, or with the next that needs it if that one's word will do.
 pub fn hint(attempt: Attempt, selected: Size) -> Hint? {
   claim (result is none) == flows(attempt, attempt.words.size - 1)
@@ -74,13 +36,16 @@ pub fn hint(attempt: Attempt, selected: Size) -> Hint? {
       and not found.start.bytes.is_prefix_of(attempt.words[found.at].bytes)
       and found.start.bytes[..found.start.size - 1].is_prefix_of(attempt.words[found.at].bytes)
       and any goal: List<Text> {
-        is_nearest(goal, attempt) and found.start.bytes.is_prefix_of(goal[found.at].bytes)
+        is_nearest(goal, attempt, :inoffensive)
+          and found.start.bytes.is_prefix_of(goal[found.at].bytes)
       }
   }
 
-  // It never wipes out a word while a solution in reach has all of the player's words.
+  // It never wipes out a word while a solution that it counts has all of the player's words.
   claim every words: List<Text> {
-    if is_in_reach(words, attempt) and keeps_all(words, attempt) and result is some(found) {
+    if is_counted(words, attempt, :inoffensive)
+        and keeps_all(words, attempt)
+        and result is some(found) {
       not attempt.holds_word(found.at)
     }
   }
@@ -93,7 +58,9 @@ pub fn hint(attempt: Attempt, selected: Size) -> Hint? {
   if attempt.reaches_sea() { return none }
   goal = nearest_solution(attempt, selected)
   prove every words: List<Text> {
-    if is_in_reach(words, attempt) and keeps_all(words, attempt) { keeps_all(goal, attempt) }
+    if is_counted(words, attempt, :inoffensive) and keeps_all(words, attempt) {
+      keeps_all(goal, attempt)
+    }
   } by {
     keeping_all_is_most(words, goal, attempt)
   }
@@ -107,45 +74,25 @@ pub fn hint(attempt: Attempt, selected: Size) -> Hint? {
 }
 
 fn nearest_solution(attempt: Attempt, selected: Size) -> List<Text> {
-  claim is_nearest(result, attempt)
+  claim is_nearest(result, attempt, :inoffensive)
 
   familiar = dictionary.familiar_words()
-  judge = Judge(attempt, selected, familiar)
-  everyday = best_with(judge, familiar)
-
-  // The whole list takes far longer to search, and is of no use unless there's a word to save.
-  if keeps_every_word(everyday.words, attempt) { return everyday.words }
-  widest = best_with(judge, dictionary.accepted_words())
-  if widest.merit.kept > everyday.merit.kept { widest.words } else { everyday.words }
+  nearest.find(
+    Judge(attempt, selected, familiar),
+    :inoffensive,
+    choices_from(familiar, attempt),
+    () => choices_from(dictionary.accepted_words(), attempt),
+  ).words
 }
 
-fn keeps_every_word(words: [Text], attempt: Attempt) -> Bool {
-  require words.size == attempt.words.size
-  claim result == keeps_all(words, attempt)
-
-  for at, word in words {
-    if attempt.holds_word(at) and word != attempt.words[at] { return false }
-  }
-
-  true
-}
-
-// Returns the best solution that brings in only words of `vocabulary`, and no offensive one.
-fn best_with(judge: Judge, vocabulary: [Text]) -> Way {
+// Returns each pool's choices, which bring in only words of `vocabulary`, and no offensive one.
+fn choices_from(vocabulary: [Text], attempt: Attempt) -> List<List<Text>> {
   proved require every word in vocabulary { is_word(word) }
-  claim is_made_from(result.words, judge.attempt, vocabulary)
-  claim result.merit.kept == count_kept(result.words, judge.attempt)
-  claim every words: List<Text> {
-    if is_made_from(words, judge.attempt, vocabulary) {
-      count_kept(words, judge.attempt) <= result.merit.kept
-    }
-  }
+  claim result.size == attempt.words.size
+  claim every at, choices in result { are_choices_for(attempt, at, vocabulary, choices) }
 
-  attempt = judge.attempt
   offensive = Set.of(dictionary.offensive_words())
-  choices =
-    List.filled_by(attempt.words.size, at => choices_for(attempt, at, vocabulary, offensive))
-  search.best_solution(judge, choices) else panic("a river's own answers are a solution")
+  List.filled_by(attempt.words.size, at => choices_for(attempt, at, vocabulary, offensive))
 }
 
 // The words that a hint may count on in a pool.

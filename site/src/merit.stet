@@ -9,7 +9,7 @@ pub data Merit {
   // Which ones they are, counting from upstream on the left.
   earliest_kept: Int,
   // How many of its words aren't rare. This comes before starts, which aren't worth a rare word.
-  everyday: Int,
+  not_rare: Int,
   // Which half-typed words it goes on with.
   earliest_starts: Int,
   // How much it keeps of the starts of mistyped or replaced words.
@@ -26,7 +26,7 @@ pub fn Merit.plus(self, other: Merit) -> Merit {
   Merit {
     kept: @kept + other.kept,
     earliest_kept: @earliest_kept + other.earliest_kept,
-    everyday: @everyday + other.everyday,
+    not_rare: @not_rare + other.not_rare,
     earliest_starts: @earliest_starts + other.earliest_starts,
     right_letters: @right_letters + other.right_letters,
     answers: @answers + other.answers,
@@ -46,8 +46,8 @@ pub fn Judge.new(attempt: Attempt, selected: Size, familiar: [Text]) -> Judge {
   claim result.attempt == attempt
   claim every at, entered in attempt.words {
     every word: Text {
-      result.is_everyday(at, word)
-        == (word == entered or word == attempt.river.pools[at].answer or familiar.has(word))
+      result.is_rare(at, word)
+        == not (word == entered or word == attempt.river.pools[at].answer or familiar.has(word))
     }
   }
 
@@ -75,7 +75,7 @@ pub fn Judge.merit(self, at: Size, word: Str) -> Merit {
   Merit {
     kept: Int(word == entered),
     earliest_kept: Int(word == entered) * @precedence[at],
-    everyday: Int(@is_everyday(at, word)),
+    not_rare: Int(not @is_rare(at, word)),
     earliest_starts: Int(right == entered.size) * @precedence[at],
     right_letters: right * @letter_worth[at],
     answers: Int(word == answer),
@@ -83,10 +83,10 @@ pub fn Judge.merit(self, at: Size, word: Str) -> Merit {
 }
 
 // A word is rare unless it's familiar, or it's the player's own or the river's answer in this pool.
-pub fn Judge.is_everyday(self, at: Size, word: Str) -> Bool {
+pub fn Judge.is_rare(self, at: Size, word: Str) -> Bool {
   require at < @attempt.words.size
 
-  word == @attempt.words[at] or word == @attempt.river.pools[at].answer or @familiar.has(word)
+  word != @attempt.words[at] and word != @attempt.river.pools[at].answer and not @familiar.has(word)
 }
 
 // Returns how many letters two words start with in common.

@@ -23,9 +23,7 @@ const more_rivers: List<Text> = [
   "ASSETS-e(sees sat)",
 ]
 
-pub fn rivers_to_rank() -> List<River> {
-  sample_rivers() + more_rivers.map(text => river_of(text))
-}
+pub fn rivers_to_rank() -> List<River> { sample_rivers() + more_rivers.map(text => river_of(text)) }
 
 // Each way to fill a pool and all those upstream of it, filed under that pool's letters in order.
 type Ways = Map<List<u8>, List<List<Text>>>

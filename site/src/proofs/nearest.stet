@@ -1,7 +1,7 @@
-part of checking
+part of nearest
 
 // A solution that keeps all that `goal` does keeps more in all, unless it keeps just the same.
-proof fn keeping_more_counts(goal: [Text], words: [Text], attempt: Attempt, end: Int) {
+pub proof fn keeping_more_counts(goal: [Text], words: [Text], attempt: Attempt, end: Int) {
   require goal.size == words.size == attempt.words.size and 0 <= end <= words.size
   require every at, word in attempt.words { goal[at] != word or words[at] == word }
 
@@ -15,4 +15,14 @@ proof fn keeping_more_counts(goal: [Text], words: [Text], attempt: Attempt, end:
   decreases end
 
   if end > 0 { keeping_more_counts(goal, words, attempt, end - 1) }
+}
+
+// No solution keeps more than one that keeps every word, and one that keeps as many keeps them all.
+pub proof fn keeping_all_is_most(full: [Text], words: [Text], attempt: Attempt) {
+  require is_solution(attempt.river, full) and is_solution(attempt.river, words)
+  require keeps_all(full, attempt)
+  claim count_kept(words, attempt) <= count_kept(full, attempt)
+  claim keeps_all(words, attempt) or count_kept(words, attempt) < count_kept(full, attempt)
+
+  keeping_more_counts(words, full, attempt, words.size)
 }
