@@ -1,8 +1,8 @@
 // Which words can win in each pool. A junction rules out the words that are in none of its sums. A
 // river is a tree, so once that's been done downstream and back up, all that's left can win.
 import ./dictionary
-import ./fingerprint { fingerprint, weight_of, weights_add_up }
-import ./letters { adds_up, balance, is_within }
+import ./letters { adds_up, balance }
+import ./pairs { WordIndex, has_pair, is_of_words, is_sum, likely_pairs }
 import ./river { Meeting, River, answers_are_a_solution, flows_into_one, is_solution, suits }
 import ./search { all_fit, fits, is_among }
 
@@ -34,7 +34,7 @@ pub fn winning_words(river: River) -> List<List<Text>> {
     invariant every later in at + 1..river.pools.size { are_used(river, choices, later) }
 
     spec before = choices
-    narrow_streams(edit choices, river, at)
+    narrow_tributaries(edit choices, river, at)
     proof narrowing_is_harmless(river, before, choices, at)
   }
 
@@ -63,18 +63,20 @@ fn narrow_junction(edit choices: List<List<Text>>, river: River, at: Size) {
   claim every other, words in choices { other == at or words == (old choices)[other] }
 
   meeting = river.pools[at].meeting else return
-  (lefts, rights) = streams_of(meeting, river, choices)
-  choices[at] = choices[at].filter(word => can_make(word, meeting.sandbar, lefts, rights))
+  (lefts, rights) =
+    (index_of(river, choices, meeting.left), index_of(river, choices, meeting.right))
+  choices[at] = choices[at].filter(word => has_pair(word, meeting.sandbar, lefts, rights))
 }
 
 // Leaves a junction's tributaries just the words that help to make one of its own.
-fn narrow_streams(edit choices: List<List<Text>>, river: River, at: Size) {
+fn narrow_tributaries(edit choices: List<List<Text>>, river: River, at: Size) {
   require at < river.pools.size
   proved require keep_solutions(river, choices)
   claim is_narrowed(river, old choices, choices, at)
 
   meeting = river.pools[at].meeting else return
-  (lefts, rights) = streams_of(meeting, river, choices)
+  (lefts, rights) =
+    (index_of(river, choices, meeting.left), index_of(river, choices, meeting.right))
   var used = Used {}
   for done, word in choices[at] {
     invariant uses_only(used, choices[at], meeting.sandbar, lefts, rights)
@@ -89,142 +91,42 @@ fn narrow_streams(edit choices: List<List<Text>>, river: River, at: Size) {
   choices[meeting.right] = choices[meeting.right].filter(word => used.rights.has(word))
 }
 
-// The words that a tributary may hold, which all have `size` letters, filed under their
-// fingerprints.
-type Stream { filed: Map<Int, List<Text>>, size: Size }
-  claim every print, words in @filed {
-    every word in words { weight_of(word.bytes) == print and word.size == @size }
-  }
-
-fn Stream.new(words: [Text], size: Size) -> Stream {
-  proved require every word in words { word.size == size }
-  claim every word: Text { result.has(word) == words.has(word) }
-
-  var filed = Map<Int, List<Text>>()
-  for done, word in words {
-    invariant every print, found in filed {
-      every other in found { weight_of(other.bytes) == print and other.size == size }
-    }
-
-    invariant every other: Text { is_filed(filed, other) == words[..done].has(other) }
-
-    filed.get_or_insert(fingerprint(word), []).push(word)
-  }
-
-  Stream { filed, size }
-}
-
-fn streams_of(meeting: Meeting, river: River, choices: [List<Text>]) -> (Stream, Stream) {
-  require meeting.left < meeting.right < river.pools.size
+// Returns the words that a pool may still hold, filed for `likely_pairs`.
+fn index_of(river: River, choices: [List<Text>], at: Size) -> WordIndex<Text> {
+  require at < river.pools.size == choices.size
   proved require all_fit(river, choices)
-  claim every word: Text { result.0.has(word) == choices[meeting.left].has(word) }
-  claim every word: Text { result.1.has(word) == choices[meeting.right].has(word) }
+  claim is_of_words(result) and every word: Text { result.holds(word) == choices[at].has(word) }
 
-  (
-    Stream(choices[meeting.left], river.pools[meeting.left].size()),
-    Stream(choices[meeting.right], river.pools[meeting.right].size()),
-  )
-}
-
-fn can_make(word: Str, sandbar: Str, lefts: Stream, rights: Stream) -> Bool {
-  claim result == any left: Text {
-    any right: Text { is_sum(word, left, right, sandbar, lefts, rights) }
-  }
-
-  letters = word.bytes + sandbar.bytes
-  total = fingerprint(letters)
-  parts = fingerprint.of_parts(letters, lefts.size)
-  proof sums_are_among_parts(word, sandbar, lefts, rights, parts, total)
-  for done, part in parts {
-    invariant every left: Text {
-      every right: Text {
-        if is_sum(word, left, right, sandbar, lefts, rights) {
-          not parts[..done].has(weight_of(left.bytes))
-        }
-      }
-    }
-
-    left_words = lefts.filed.get(part) else continue
-    right_words = rights.filed.get(total - part) else continue
-    if has_pair(word, sandbar, left_words, right_words) { return true }
-  }
-
-  false
-}
-
-fn has_pair(word: Str, sandbar: Str, lefts: [Text], rights: [Text]) -> Bool {
-  claim result == any left in lefts {
-    any right in rights { adds_up(word, left, right, sandbar) }
-  }
-
-  for left in lefts {
-    if rights.any(right => balance(word, left, right, sandbar).is_exact()) { return true }
-  }
-
-  false
+  var index = WordIndex<Text>.new(river.pools[at].size())
+  for word in choices[at] { index.add(word, word) }
+  index
 }
 
 // The words of each tributary that have been seen to make some word of their junction.
 data Used { lefts: Set<Text> = Set(), rights: Set<Text> = Set() }
 
-fn note_uses(edit used: Used, word: Str, sandbar: Str, lefts: Stream, rights: Stream) {
+fn note_uses(
+  edit used: Used,
+  word: Str,
+  sandbar: Str,
+  lefts: WordIndex<Text>,
+  rights: WordIndex<Text>,
+) {
+  proved require is_of_words(lefts) and is_of_words(rights)
   claim grows_by_sums(old used, used, word, sandbar, lefts, rights)
   claim uses_all(used, word, sandbar, lefts, rights)
 
-  letters = word.bytes + sandbar.bytes
-  total = fingerprint(letters)
-  parts = fingerprint.of_parts(letters, lefts.size)
-  proof sums_are_among_parts(word, sandbar, lefts, rights, parts, total)
-  for done, part in parts {
+  likely = likely_pairs(word, sandbar, lefts, rights)
+  for done, (left, right) in likely {
     invariant grows_by_sums(old used, used, word, sandbar, lefts, rights)
-    invariant every left: Text {
-      every right: Text {
-        if is_sum(word, left, right, sandbar, lefts, rights)
-            and parts[..done].has(weight_of(left.bytes)) {
-          used.has(left, right)
-        }
-      }
+    invariant every pair in likely[..done] {
+      not adds_up(word, pair.0, pair.1, sandbar) or used.has(pair.0, pair.1)
     }
 
-    left_words = lefts.filed.get(part) else continue
-    right_words = rights.filed.get(total - part) else continue
-    note_pairs(edit used, word, sandbar, left_words, right_words)
-  }
-}
-
-// Takes each pair of these that makes `word`. That their fingerprints match isn't enough.
-fn note_pairs(edit used: Used, word: Str, sandbar: Str, lefts: [Text], rights: [Text]) {
-  claim grows_by_pairs(old used, used, word, sandbar, lefts, rights)
-  claim every left in lefts {
-    every right in rights {
-      not adds_up(word, left, right, sandbar) or used.has(left, right)
-    }
-  }
-
-  for i, left in lefts {
-    invariant every earlier in lefts[..i] {
-      every other in rights {
-        not adds_up(word, earlier, other, sandbar) or used.has(earlier, other)
-      }
-    }
-
-    for j, right in rights {
-      invariant grows_by_pairs(old used, used, word, sandbar, lefts, rights)
-      invariant every earlier in lefts[..i] {
-        every other in rights {
-          not adds_up(word, earlier, other, sandbar) or used.has(earlier, other)
-        }
-      }
-
-      invariant every other in rights[..j] {
-        not adds_up(word, left, other, sandbar) or used.has(left, other)
-      }
-
-      // Most pairs have nothing to add, and comparing letters is the slow part.
-      if used.has(left, right) or not balance(word, left, right, sandbar).is_exact() { continue }
-      _ = used.lefts.add(left)
-      _ = used.rights.add(right)
-    }
+    // Most pairs have nothing to add.
+    if used.has(left, right) or not balance(word, left, right, sandbar).is_exact() { continue }
+    _ = used.lefts.add(left)
+    _ = used.rights.add(right)
   }
 }
 

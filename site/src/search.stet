@@ -2,9 +2,9 @@
 // each pool, since nothing below a pool depends on how its word was reached.
 import ./attempt { Attempt, count_kept }
 import ./dictionary { is_word }
-import ./fingerprint { fingerprint, weight_of, weights_add_up }
-import ./letters { adds_up, balance, is_within }
+import ./letters { adds_up, balance }
 import ./merit { Judge, Merit }
+import ./pairs { WordIndex, likely_pairs }
 import ./river {
   Meeting, River, all_drain_into_the_mouth, drains_into, flows_into_one, is_solution,
   only_a_junction_is_fed, streams_are_apart, suits,
@@ -15,8 +15,8 @@ part proofs/search
 // Words for one pool and all those upstream of it. What it has for the other pools means nothing.
 pub data Way { words: List<Text>, merit: Merit }
 
-// The ways to one pool, filed under the fingerprint of their word there.
-type Ways = Map<Int, List<Way>>
+// The ways to one pool, each filed under its word there.
+type Ways = WordIndex<Way>
 
 // Ways to a junction's two tributaries, and their merit together.
 data Pair { left: Way, right: Way, merit: Merit }
@@ -49,15 +49,12 @@ pub fn best_solution(judge: Judge, choices: [List<Text>]) -> Way? {
 }
 
 fn best_of(ways: Ways) -> Way? {
-  claim if result is some(best) {
-    any _, filed in ways { filed.has(best) }
+  claim if result is some(best) { ways.holds(best) }
+  claim every way: Way {
+    if ways.holds(way) { result is some(best) and best.merit.kept >= way.merit.kept }
   }
 
-  claim every _, filed in ways {
-    every way in filed { result is some(best) and best.merit.kept >= way.merit.kept }
-  }
-
-  ways.values().flat_map(filed => filed).max_by(way => way.merit)
+  ways.items().max_by(way => way.merit)
 }
 
 fn ways_to(judge: Judge, choices: [List<Text>], at: Size) -> Ways {
@@ -67,7 +64,7 @@ fn ways_to(judge: Judge, choices: [List<Text>], at: Size) -> Ways {
 
   meeting = judge.attempt.river.pools[at].meeting else return ways_to_spring(judge, choices, at)
   (lefts, rights) = (ways_to(judge, choices, meeting.left), ways_to(judge, choices, meeting.right))
-  var ways = Ways()
+  var ways = Ways(judge.attempt.river.pools[at].size())
   for done, word in choices[at] {
     invariant every words: List<Text> {
       if is_candidate(words, attempt, choices) and choices[at][..done].has(words[at]) {
@@ -76,7 +73,7 @@ fn ways_to(judge: Judge, choices: [List<Text>], at: Size) -> Ways {
     }
 
     way = best_way(judge, choices, at, meeting, word, lefts, rights) else continue
-    file(edit ways, at, way)
+    ways.add(word, way)
   }
 
   ways
@@ -88,7 +85,7 @@ fn ways_to_spring(judge: Judge, choices: [List<Text>], at: Size) -> Ways {
   proved require attempt.river.pools[at].meeting is none
   claim are_ways_to(result, attempt, choices, at) and miss_nothing(result, attempt, choices, at)
 
-  var ways = Ways()
+  var ways = Ways(judge.attempt.river.pools[at].size())
   for done, word in choices[at] {
     invariant are_ways_to(ways, attempt, choices, at)
     invariant every earlier in choices[at][..done] {
@@ -99,7 +96,7 @@ fn ways_to_spring(judge: Judge, choices: [List<Text>], at: Size) -> Ways {
     proof only_a_junction_is_fed(attempt.river, at)
     proof kept_at_spring(way.words, attempt, at, choices.size)
     prove is_way_to(way, attempt, choices, at)
-    file(edit ways, at, way)
+    ways.add(word, way)
   }
 
   prove every words: List<Text> {
@@ -111,12 +108,6 @@ fn ways_to_spring(judge: Judge, choices: [List<Text>], at: Size) -> Ways {
   }
 
   ways
-}
-
-fn file(edit ways: Ways, at: Size, take way: Way) {
-  require at < way.words.size
-
-  ways.get_or_insert(fingerprint(way.words[at]), []).push(way)
 }
 
 // Returns the best way to have `word` in a junction, given the ways to its two tributaries.
@@ -147,50 +138,13 @@ fn best_way(
   }
 
   river = judge.attempt.river
-  letters = word.bytes + meeting.sandbar.bytes
-  total = fingerprint(letters)
-  parts = fingerprint.of_parts(letters, river.pools[meeting.left].size())
-  var best: Pair? = none
-  for done, part in parts {
-    invariant if best is some(pair) {
-      makes(pair, word, meeting)
-        and is_way_to(pair.left, attempt, choices, meeting.left)
-        and is_way_to(pair.right, attempt, choices, meeting.right)
-    }
-
-    invariant every words: List<Text> {
-      if is_candidate(words, attempt, choices)
-          and words[at] == word
-          and parts[..done].has(weight_of(words[meeting.left].bytes)) {
-        keeps(
-          best,
-          kept_upstream(words, attempt, meeting.left)
-            + kept_upstream(words, attempt, meeting.right),
-        )
-      }
-    }
-
-    prove every words: List<Text> {
-      if is_candidate(words, attempt, choices) and words[at] == word {
-        weight_of(words[meeting.right].bytes) == total - weight_of(words[meeting.left].bytes)
-      }
-    } by {
-      weights_add_up(word, words[meeting.left], words[meeting.right], meeting.sandbar)
-    }
-
-    left_ways = lefts.get(part) else continue
-    right_ways = rights.get(total - part) else continue
-    improve(edit best, word, meeting, left_ways, right_ways)
-  }
-
+  best = best_pair(word, meeting, likely_pairs(word, meeting.sandbar, lefts, rights))
   prove every words: List<Text> {
     if is_candidate(words, attempt, choices) and words[at] == word {
       keeps(best, kept_upstream(words, attempt, at) - Int(word == attempt.words[at]))
     }
   } by {
     kept_at_junction(words, attempt, at, meeting, words.size)
-    prove is_within(words[meeting.left].bytes, letters)
-    prove parts.has(weight_of(words[meeting.left].bytes))
   }
 
   pair = try best
@@ -201,25 +155,33 @@ fn best_way(
   Way { words, merit: judge.merit(at, word).plus(pair.merit) }
 }
 
-// Takes any better pair of these that makes `word`. That their fingerprints match isn't enough.
-fn improve(edit best: Pair?, word: Str, meeting: Meeting, lefts: [Way], rights: [Way]) {
-  proved require every way in lefts { meeting.left < way.words.size }
-  proved require every way in rights { meeting.right < way.words.size }
-  claim is_improved(best, old best, word, meeting, lefts, rights)
-  claim every left in lefts {
-    every right in rights { is_no_better(left, right, best, word, meeting) }
+// Returns the pair with the most merit, of those that really do make `word`.
+fn best_pair(word: Str, meeting: Meeting, likely: [(read Way, read Way)]) -> Pair? {
+  proved require every pair in likely {
+    meeting.left < pair.0.words.size and meeting.right < pair.1.words.size
   }
 
-  for left in lefts {
-    for right in rights {
-      merit = left.merit.plus(right.merit)
-      if best is some(rival) and merit <= rival.merit { continue }
-      (left_word, right_word) = (left.words[meeting.left], right.words[meeting.right])
-      if balance(word, left_word, right_word, meeting.sandbar).is_exact() {
-        best = Pair { left, right, merit }
-      }
+  claim if result is some(pair) {
+    makes(pair, word, meeting) and likely.has((pair.left, pair.right))
+  }
+
+  claim every pair in likely {
+    if make_word(pair.0, pair.1, word, meeting) {
+      keeps(result, pair.0.merit.kept + pair.1.merit.kept)
     }
   }
+
+  var best: Pair? = none
+  for (left, right) in likely {
+    merit = left.merit.plus(right.merit)
+    if best is some(rival) and merit <= rival.merit { continue }
+    (left_word, right_word) = (left.words[meeting.left], right.words[meeting.right])
+    if balance(word, left_word, right_word, meeting.sandbar).is_exact() {
+      best = Pair { left, right, merit }
+    }
+  }
+
+  best
 }
 
 fn copy_upstream(edit words: List<Text>, source: [Text], river: River, at: Size) {

@@ -207,51 +207,13 @@ proof fn mends_upstream(river: River, choices: [List<Text>], words: [Text], star
   }
 }
 
-spec fn is_filed(filed: Map<Int, List<Text>>, word: Str) -> Bool {
-  filed.get(weight_of(word.bytes)) is some(words) and words.has(word)
-}
-
-spec fn Stream.has(self, word: Str) -> Bool { is_filed(@filed, word) }
-
-spec fn is_sum(
+spec fn uses_all(
+  used: Used,
   word: Str,
-  left: Str,
-  right: Str,
   sandbar: Str,
-  lefts: Stream,
-  rights: Stream,
+  lefts: WordIndex<Text>,
+  rights: WordIndex<Text>,
 ) -> Bool {
-  lefts.has(left) and rights.has(right) and adds_up(word, left, right, sandbar)
-}
-
-// Looking up each part of a word's letters, and the rest of them, finds every way to make it.
-proof fn sums_are_among_parts(
-  word: Str,
-  sandbar: Str,
-  lefts: Stream,
-  rights: Stream,
-  parts: [Int],
-  total: Int,
-) {
-  require total == weight_of(word.bytes + sandbar.bytes)
-  require every part: List<u8> {
-    if part.size == lefts.size and is_within(part, word.bytes + sandbar.bytes) {
-      parts.has(weight_of(part))
-    }
-  }
-
-  claim every left: Text {
-    every right: Text {
-      if is_sum(word, left, right, sandbar, lefts, rights) {
-        parts.has(weight_of(left.bytes)) and weight_of(right.bytes) == total - weight_of(left.bytes)
-      }
-    }
-  } by {
-    weights_add_up(word, left, right, sandbar)
-  }
-}
-
-spec fn uses_all(used: Used, word: Str, sandbar: Str, lefts: Stream, rights: Stream) -> Bool {
   every left: Text {
     every right: Text {
       if is_sum(word, left, right, sandbar, lefts, rights) { used.has(left, right) }
@@ -259,7 +221,13 @@ spec fn uses_all(used: Used, word: Str, sandbar: Str, lefts: Stream, rights: Str
   }
 }
 
-spec fn uses_only(used: Used, words: [Text], sandbar: Str, lefts: Stream, rights: Stream) -> Bool {
+spec fn uses_only(
+  used: Used,
+  words: [Text],
+  sandbar: Str,
+  lefts: WordIndex<Text>,
+  rights: WordIndex<Text>,
+) -> Bool {
   (every left: Text {
     not used.lefts.has(left) or any word in words {
       any right: Text { is_sum(word, left, right, sandbar, lefts, rights) }
@@ -285,8 +253,8 @@ spec fn grows_by_sums(
   after: Used,
   word: Str,
   sandbar: Str,
-  lefts: Stream,
-  rights: Stream,
+  lefts: WordIndex<Text>,
+  rights: WordIndex<Text>,
 ) -> Bool {
   keeps_used(before, after)
     and (every left: Text {
@@ -298,26 +266,5 @@ spec fn grows_by_sums(
       before.rights.has(right)
         or not after.rights.has(right)
         or any left: Text { is_sum(word, left, right, sandbar, lefts, rights) }
-    }
-}
-
-spec fn grows_by_pairs(
-  before: Used,
-  after: Used,
-  word: Str,
-  sandbar: Str,
-  lefts: [Text],
-  rights: [Text],
-) -> Bool {
-  keeps_used(before, after)
-    and (every left: Text {
-      before.lefts.has(left)
-        or not after.lefts.has(left)
-        or (lefts.has(left) and any right in rights { adds_up(word, left, right, sandbar) })
-    })
-    and every right: Text {
-      before.rights.has(right)
-        or not after.rights.has(right)
-        or (rights.has(right) and any left in lefts { adds_up(word, left, right, sandbar) })
     }
 }

@@ -72,9 +72,11 @@ spec fn is_way_to(way: Way, attempt: Attempt, choices: [List<Text>], at: Int) ->
 }
 
 spec fn are_ways_to(ways: Ways, attempt: Attempt, choices: [List<Text>], at: Int) -> Bool {
-  every _, filed in ways {
-    every way in filed { is_way_to(way, attempt, choices, at) }
-  }
+  0 <= at < attempt.words.size
+    and ways.word_size == attempt.river.pools[at].size()
+    and every way: Way {
+      if ways.holds(way) { is_way_to(way, attempt, choices, at) }
+    }
 }
 
 pub spec fn is_candidate(words: [Text], attempt: Attempt, choices: [List<Text>]) -> Bool {
@@ -83,8 +85,11 @@ pub spec fn is_candidate(words: [Text], attempt: Attempt, choices: [List<Text>])
 
 // One of the ways has this word in this pool, and keeps at least so many.
 spec fn offers(ways: Ways, at: Int, word: Str, kept: Int) -> Bool {
-  ways.get(weight_of(word.bytes)) is some(filed) and any way in filed {
-    0 <= at < way.words.size and way.words[at] == word and way.merit.kept >= kept
+  any way: Way {
+    ways.finds(word, way)
+      and 0 <= at < way.words.size
+      and way.words[at] == word
+      and way.merit.kept >= kept
   }
 }
 
@@ -134,25 +139,6 @@ spec fn makes(pair: Pair, word: Str, meeting: Meeting) -> Bool {
 }
 
 spec fn keeps(best: Pair?, kept: Int) -> Bool { best is some(pair) and pair.merit.kept >= kept }
-
-spec fn is_no_better(left: Way, right: Way, best: Pair?, word: Str, meeting: Meeting) -> Bool {
-  not make_word(left, right, word, meeting) or keeps(best, left.merit.kept + right.merit.kept)
-}
-
-// The best pair is as it was, or else it's one of these that makes the word and keeps no less.
-spec fn is_improved(
-  best: Pair?,
-  before: Pair?,
-  word: Str,
-  meeting: Meeting,
-  lefts: [Way],
-  rights: [Way],
-) -> Bool {
-  if best == before { return true }
-  pair = best else return false
-  if before is some(earlier) and pair.merit.kept < earlier.merit.kept { return false }
-  makes(pair, word, meeting) and lefts.has(pair.left) and rights.has(pair.right)
-}
 
 // A junction's word and the ways to its tributaries make a way to the junction.
 proof fn joins(
