@@ -59,7 +59,6 @@ pub fn likely_pairs<Item: Owned + Equal>(
   proof sums_are_among_parts(word, sandbar, lefts.word_size, parts, total)
   var found = List<(read Item, read Item)>()
   for done, part in parts {
-    invariant every pair in found { lefts.holds(pair.0) and rights.holds(pair.1) }
     invariant every earlier in parts[..done] {
       if lefts.filed.get(earlier) is some(some_lefts)
           and rights.filed.get(total - earlier) is some(some_rights) {
