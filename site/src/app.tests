@@ -1,5 +1,7 @@
 import test_tabs { css, open_blank_tab, open_tab, wait }
 import ./measuring { are_in_window, open_phone }
+import ./playing { press_each }
+import ./reading { advice_shown, words_shown }
 
 with test_tabs
 
@@ -48,4 +50,15 @@ test "a link that can't be copied is shown whole until it's closed"
   expect not tab.overflows_horizontally(css(".toast"))
   tab.tap("Dismiss")
   expect tab.count(css(".toast")) == 0
+}
+
+test "the first river plays as README.md shows" {
+  tab = open_tab("/?river=1")
+  expect tab.texts(css("h2")) == ["1. Plughole Brook"] and words_shown(tab) == ["TEA", "RIP", ""]
+  press_each(tab, "P I R")
+  expect tab.texts(css(".notes p")) == ["left over A E T"]
+  press_each(tab, "A T E")
+  expect advice_shown(tab) == "The river has reached the sea!"
+  tab.click("Next river")
+  expect tab.texts(css("h2")) == ["2. Gutter Beck"]
 }

@@ -56,7 +56,7 @@ pub spec fn keeps_all(words: [Text], attempt: Attempt) -> Bool {
 pub data Nearest { words: List<Text>, needs_rare_word: Bool }
 
 // The caller lists each pool's choices of word twice: for the everyday solutions, and for all that
-// count.
+// count. Only the claims use `scope`, which holds the caller to the right choices.
 pub fn find(
   judge: Judge,
   scope: Scope,
