@@ -57,8 +57,9 @@ pub fn likely_pairs<Item: Owned + Equal>(
   total = fingerprint(letters)
   parts = fingerprint.of_parts(letters, lefts.word_size)
   proof sums_are_among_parts(word, sandbar, lefts.word_size, parts, total)
-  var found = List<(read Item, read Item)>()
+  var found = List<(read Item, read Item)>(), matched = List<Int>()
   for done, part in parts {
+    invariant every earlier in matched { parts[..done].has(earlier) }
     invariant every earlier in parts[..done] {
       if lefts.filed.get(earlier) is some(some_lefts)
           and rights.filed.get(total - earlier) is some(some_rights) {
@@ -68,6 +69,10 @@ pub fn likely_pairs<Item: Owned + Equal>(
 
     left_items = lefts.filed.get(part) else continue
     right_items = rights.filed.get(total - part) else continue
+
+    // A word with a repeated letter has the same part more than once.
+    if matched.has(part) { continue }
+    matched.push(part)
     add_pairs(edit found, left_items, right_items)
   }
 
